@@ -1,0 +1,75 @@
+// The files in a barrier's folder. Each is a line of JSON, followed by any stored numbers. A record
+// appears whole or not at all, and never changes, so nobody needs a lock to read or write one.
+import codec
+import io
+import json { Json }
+import ./numbers { stored_size }
+
+// Numbers are read this many at a time, so that memory doesn't grow with the model's size.
+const block_size = 8192
+
+// A file that this program didn't leave that way.
+pub data Damaged { name: Text }
+
+pub Damaged is Shown {
+  fn text(self) -> LogLine { "{@name} is damaged" }
+}
+
+// An open record, whose `count` numbers begin at the byte `start`.
+pub type Record<T> { pub readonly header: T, pub readonly count: Size, file: io.File, start: Size }
+
+// Returns none if there's no such file.
+pub fn open<T: Json + Owned>(path: Path) -> Record<T>? {
+  file = io.open(path) catch io.Error { reason: :missing, .. } { return none }
+  line = file.reader().read_until('\n') else fail Damaged { name: file.name }
+  header = json.decode_saved<T>(line) catch _ { fail Damaged { name: file.name } }
+  start = line.size + 1
+  size = file.size()
+  if size < start or (size - start) % stored_size != 0 { fail Damaged { name: file.name } }
+  Record { header, count: (size - start) / stored_size, file, start }
+}
+
+pub fn Record.damaged(self) -> Damaged { Damaged { name: @file.name } }
+
+pub fn block_count(count: Size) -> Size { count.ceil_div(block_size) }
+
+pub fn Record.block(self, index: Size) -> List<F64> {
+  require index < block_count(@count)
+
+  first = index * block_size
+  size = min(block_size, @count - first) * stored_size
+  stored = @file.read_exact(@start + first * stored_size, size) else fail @damaged()
+  numbers.decode(stored) else fail @damaged()
+}
+
+// Whether the record has exactly these numbers.
+pub fn Record.holds(self, stored: [u8]) -> Bool {
+  @count * stored_size == stored.size and @file.read_exact(@start, stored.size) == stored
+}
+
+// Creates a record with the numbers that `fill` adds, unless the name is taken, and returns whether
+// it did. Of any number of callers just one succeeds, and its record is durable when any returns.
+//
+// The kernel settles the race, by a rename that won't replace a file. `io.save_new` would make the
+// callers take turns, and then a frozen one would hold up the rest.
+pub fn publish<T: Json, E>(
+  path: Path,
+  drafts: Path,
+  header: T,
+  fill: fn(fn([u8]) fails io.Error) fails E | io.Error,
+) -> Bool {
+  draft: Path = "{drafts}/draft-{codec.hex(Random.bytes(16))}"
+  io.stage_with(path, draft, add => {
+    add("{json.encode(header)}\n")
+    fill(add)
+  })
+
+  io.rename_new(draft, path) catch e {
+    io.remove(draft, durable: false)
+    if e.reason is not :exists { fail e }
+    io.sync_parent(path)  // The winner may not have got that far.
+    return false
+  }
+
+  true
+}

@@ -1,0 +1,39 @@
+import system { FakeDisk }
+
+data Label is Json { name: Text }
+
+with Fs, Disk, FileInfo, FileControl = FakeDisk.new()
+
+fn publish_values(name: Str, values: [F64]) -> Bool {
+  publish("record", ".", Label { name }, add => add(numbers.encode(values)))
+}
+
+fn opened() -> Record<Label> { open<Label>("record") else panic("it was published") }
+
+test "the first record stands, and the loser leaves nothing behind" {
+  expect open<Label>("record") is none
+  expect publish_values("first", [1.0, 2.0])
+  expect not publish_values("second", [3.0])
+  expect opened().header.name == "first" and opened().block(0) == [1.0, 2.0]
+  expect io.list_names(".") == ["record"]
+}
+
+test "a record holds just its own numbers" {
+  expect publish_values("a", [1.0, 2.0])
+  expect opened().holds(numbers.encode([1.0, 2.0]))
+  expect not opened().holds(numbers.encode([1.0]))
+  expect not opened().holds(numbers.encode([1.0, 3.0]))
+}
+
+test "the blocks make up the whole" {
+  values = List.filled_by(block_size + each(-1, 0, 1), i => F64(i))
+  expect publish_values("long", values)
+  var joined = List<F64>()
+  for index in 0..block_count(opened().count) { joined.append(opened().block(index)) }
+  expect joined == values
+}
+
+test "a file of another shape is damaged" {
+  io.save("record", each("", "1 2\n", `{"name":"a"}`, `{"name":"a"}` + "\nabc"))
+  expect open<Label>("record") fails Damaged { name: "record" }
+}
