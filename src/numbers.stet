@@ -8,6 +8,10 @@ pub const stored_size = 8
 // `position` counts from 1.
 pub data NotANumber { position: Int }
 
+pub NotANumber is Shown {
+  fn text(self) -> LogLine { "value {@position} isn't a finite decimal number" }
+}
+
 // Reads finite decimal numbers that are separated by white space, and returns them as stored.
 pub fn parse(text: [u8]) -> List<u8> {
   var stored = List<u8>()

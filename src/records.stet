@@ -47,6 +47,9 @@ pub fn Record.holds(self, stored: [u8]) -> Bool {
   @count * stored_size == stored.size and @file.read_exact(@start, stored.size) == stored
 }
 
+// A draft is a record that's being written, or whose writer was killed.
+pub fn is_draft(name: Str) -> Bool { name.starts_with("draft-") }
+
 // Creates a record with the numbers that `fill` adds, unless the name is taken, and returns whether
 // it did. Of any number of callers just one succeeds, and its record is durable when any returns.
 //
