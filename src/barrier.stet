@@ -1,6 +1,12 @@
 // A barrier's folder, whose files are all records:
 //
 //   start                 the plan, and the state that round 1 starts from
+//   rounds/7/3+.result    a member's numbers for round 7
+//   rounds/7/clock        when the deadline began to run
+//   closed/7              the pairs that round 7 closed with, and their average
+//
+// A round is closed once its record is in closed/. Only one can ever be published there, and every
+// member takes the outcome from that record and not from its own look at the results.
 import io
 import json { Json }
 import time
@@ -9,10 +15,20 @@ import ./members { Member, Pair }
 import ./numbers
 import ./records { Record }
 
-pub type Deadline = time.Milliseconds
+pub type Round = Int where it >= 1
 
-pub data Plan { ensemble: Ensemble, deadline_ms: Deadline }
+pub data Plan { ensemble: Ensemble, deadline_ms: time.Milliseconds }
 pub Plan is Json { is_saved = true }
+
+pub data Verdict { round: Round, pairs: List<Pair> }
+pub Verdict is Json { is_saved = true }
+
+// Says whose a record is, so that one that was moved or copied by hand isn't taken for another.
+data Label { round: Round, member: Member }
+Label is Json { is_saved = true }
+
+data RoundClock { started: Moment }
+RoundClock is Json { is_saved = true }
 
 // `size` is how many numbers a state or a result has.
 pub type Barrier { top: Path, pub readonly plan: Plan, pub readonly size: Size }
@@ -23,6 +39,9 @@ pub type Refusal =
   | other_barrier
   | no_numbers
   | no_such_member(Member, pairs: Pair)
+  | wrong_size(found: Size, expected: Size)
+  | not_open(Round)
+  | other_result(Round)
 
 pub Refusal is Shown {
   fn text(self) -> LogLine {
@@ -32,6 +51,9 @@ pub Refusal is Shown {
       :other_barrier => "that folder has a barrier with another plan or starting state"
       :no_numbers => "the starting state has no numbers"
       :no_such_member(member, pairs) => "there's no pair {member.pair}: the last one is {pairs}"
+      :wrong_size(found, expected) => "expected {expected} numbers, but found {found}"
+      :not_open(round) => "round {round} hasn't opened yet"
+      :other_result(round) => "this member has already left other numbers for round {round}"
     }
   }
 }
@@ -76,8 +98,97 @@ pub fn Barrier.check_member(self, member: Member) {
   if not @plan.ensemble.has(member) { fail Refusal.no_such_member(member, @plan.ensemble.pairs) }
 }
 
-// Writes the state that round 1 starts from, as text.
-pub fn Barrier.export_state(self, out: Path) { export(open_start(@top), out) }
+pub fn Barrier.check_size(self, result: [u8]) {
+  found = result.size / numbers.stored_size
+  if found != @size { fail Refusal.wrong_size(found, @size) }
+}
+
+fn Barrier.closed_folder(self) -> Path { "{@top}/closed" }
+fn Barrier.verdict_path(self, round: Round) -> Path { "{@closed_folder()}/{round}" }
+fn Barrier.round_folder(self, round: Round) -> Path { "{@top}/rounds/{round}" }
+
+fn Barrier.result_path(self, round: Round, member: Member) -> Path {
+  "{@round_folder(round)}/{member}.result"
+}
+
+fn Barrier.open_result(self, round: Round, member: Member) -> Record<Label>? {
+  record = try records.open<Label>(@result_path(round, member))
+  if record.header != Label { round, member } or record.count != @size { fail record.damaged() }
+  record
+}
+
+// Leaves a member's numbers for a round. The first ones stand, and may be left again.
+pub fn Barrier.leave(self, round: Round, member: Member, result: [u8]) {
+  folder = @round_folder(round)
+  io.make_folders(folder)
+  label = Label { round, member }
+  if not records.publish(@result_path(round, member), folder, label, add => add(result)) {
+    @check_same_result(round, member, result)
+  }
+}
+
+// Fails if the folder has other numbers from this member for this round.
+pub fn Barrier.check_same_result(self, round: Round, member: Member, result: [u8]) {
+  if @open_result(round, member) is some(left) and not left.holds(result) {
+    fail Refusal.other_result(round)
+  }
+}
+
+// Lists the members that have left a result for a round.
+pub fn Barrier.arrived(self, round: Round) -> List<Member> {
+  names = io.list_names(@round_folder(round)) catch io.Error { reason: :missing, .. } { [] }
+  names.filter_map(name => Member.read(try name.strip_suffix(".result")))
+}
+
+// Returns when a round's deadline began to run, or none if it hasn't.
+pub fn Barrier.clock(self, round: Round) -> Moment? {
+  record = try records.open<RoundClock>("{@round_folder(round)}/clock")
+  record.header.started
+}
+
+// Starts a round's deadline, unless it's running already.
+pub fn Barrier.start_clock(self, round: Round) {
+  if @clock(round) is not none { return }
+  folder = @round_folder(round)
+  _ = records.publish("{folder}/clock", folder, RoundClock { started: Clock.now() }, _ => {})
+}
+
+// Publishes these pairs and their average as a round's verdict, unless it has one already.
+pub fn Barrier.close(self, round: Round, pairs: [Pair]) {
+  kept = members.of_pairs(pairs)
+  verdict = Verdict { round, pairs: copy pairs }
+  _ = records.publish(@verdict_path(round), @round_folder(round), verdict, add => {
+    for index in 0..records.block_count(@size) {
+      // A result is opened for each block, as there may be more members than file descriptors.
+      rows = kept.map(member => {
+        record =
+          @open_result(round, member) else fail io.error(@result_path(round, member), :missing)
+        record.block(index)
+      })
+
+      add(numbers.encode(numbers.mean_of_rows(rows)))
+    }
+  })
+}
+
+fn Barrier.open_verdict(self, round: Round) -> Record<Verdict>? {
+  record = try records.open<Verdict>(@verdict_path(round))
+  if record.header.round != round or record.count != @size { fail record.damaged() }
+
+  // A verdict can be seen just before it's durable. If anyone acted on it then, a power cut could
+  // let the round close a second time, with other members.
+  io.sync(@closed_folder())
+  record
+}
+
+// Returns none while the round is open.
+pub fn Barrier.verdict(self, round: Round) -> Verdict? { (try @open_verdict(round)).header }
+
+// Writes the state that a round starts from, as text. That's the average of the round before it.
+pub fn Barrier.export_state(self, round: Round, out: Path) {
+  if round == 1 { return export(open_start(@top), out) }
+  export(@open_verdict(round - 1) else fail Refusal.not_open(round), out)
+}
 
 fn export<T>(record: Record<T>, out: Path) {
   io.save_or_print(

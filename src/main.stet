@@ -1,8 +1,9 @@
 // The command line: reads the arguments and the numbers, and prints how things turned out.
 import cli
 import io
-import ./barrier { Barrier, Plan }
+import ./barrier { Barrier, Plan, Round, Verdict }
 import ./closing { Ensemble }
+import ./meeting
 import ./members { Member, Pair }
 import ./numbers
 
@@ -10,6 +11,8 @@ import ./numbers
 type Command =
   | init(folder: cli.File, state: cli.FileOrDash, Init)  // create a barrier, with a starting state
   | join(folder: cli.File, member: Member, Join)         // get the state to start or restart from
+  // leave a round's numbers, and wait for its average
+  | arrive(folder: cli.File, member: Member, round: Round, result: cli.FileOrDash, Arrive)
 
 Command is cli.Cli
 
@@ -21,6 +24,10 @@ data Init {
 
 data Join {
   out: cli.File,  // where to write the state
+}
+
+data Arrive {
+  out: cli.File,  // where to write the state to go on from
 }
 
 type OutputInside {}
@@ -47,8 +54,25 @@ fn init(folder: Path, state: Path?, options: Init) -> u8 {
 fn join(folder: Path, member: Member, out: Path) -> u8 {
   place = open_beside(folder, out)
   place.check_member(member)
-  place.export_state(out)
+  place.export_state(1, out)
   Console.print("next 1")
+  0
+}
+
+fn member_line(verdict: Verdict) -> Text {
+  "members " + members.of_pairs(verdict.pairs).map(member => member.text()).join(" ")
+}
+
+fn arrive(folder: Path, member: Member, round: Round, result: Path?, out: Path) -> u8 {
+  place = open_beside(folder, out)
+  verdict = meeting.arrive(place, member, round, read_numbers(result))
+  if not verdict.pairs.has(member.pair) {
+    Console.print("excluded {round}\n{member_line(verdict)}")
+    return 3
+  }
+
+  place.export_state(round + 1, out)
+  Console.print("kept {round}\n{member_line(verdict)}\nnext {round + 1}")
   0
 }
 
@@ -56,6 +80,9 @@ fn run(command: Command) -> u8 {
   match command {
     :init(folder, state, options) => init(folder.path(), state.path(), options)
     :join(folder, member, options) => join(folder.path(), member, options.out.path())
+    :arrive(folder, member, round, result, options) => {
+      arrive(folder.path(), member, round, result.path(), options.out.path())
+    }
   }
 }
 

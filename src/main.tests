@@ -1,6 +1,7 @@
 // These tests run the real main on a simulated machine.
 import server/scenarios {
-  CommandResult, check_all_or_nothing, check_concurrent, read_file, run_command, write_file,
+  CommandResult, HostProcess, check_all_or_nothing, check_concurrent, move_clock, read_file,
+  run_command, start_command, wait, write_file,
 }
 
 const init_run = "init run first --pairs 3 --quorum 2 --deadline 10m"
@@ -19,6 +20,26 @@ fn with_barrier(scene: fn()) {
 
 fn refused(message: Str) -> CommandResult {
   CommandResult { exit_code: 1, stderr: "meet: {message}\n" }
+}
+
+// Writes a member's numbers to a file, and returns the command that leaves them.
+fn arrival(member: Str, round: Int, result: Str) -> Text {
+  write_file("result{member}", result)
+  "arrive run {member} {round} result{member} --out state{member}"
+}
+
+// Starts a waiter for each of these names, all with the same numbers.
+fn start_waiters(names: Str, round: Int, result: Str = "1 2") -> List<HostProcess> {
+  names.words().map(name => start_command(arrival(name, round, result)))
+}
+
+fn are_waiting(waiters: [HostProcess]) -> Bool { waiters.all(waiter => waiter.exit_code() is none) }
+
+fn expect_ends(waiters: [HostProcess], exit_code: Int, stdout: Str) {
+  for waiter in waiters {
+    expect waiter.wait_for_exit(1s) == exit_code
+    expect waiter.stdout() == stdout
+  }
 }
 
 test "a member starts round 1 from the starting state" with scenarios {
@@ -66,4 +87,82 @@ test "of two inits at once, one decides" with scenarios {
 
 test "whatever fails, init makes a whole barrier or none" with scenarios {
   with_machine(() => check_all_or_nothing(init_run, reads: ["join run 1+ --out state"]))
+}
+
+test "when everyone has arrived, all get the average at once, round after round" with scenarios {
+  with_barrier(
+    () => for round in 1..=3 {
+      early = start_waiters("1+ 2+ 3+", round, "{round + 1} 10")
+        + start_waiters("1- 2-", round, "{round - 1} 0")
+      wait(9m)
+      expect are_waiting(early)
+      all = early + start_waiters("3-", round, "{round - 1} 3")
+      expect_ends(all, 0, "kept {round}\nmembers 1+ 1- 2+ 2- 3+ 3-\nnext {round + 1}\n")
+      for name in "1+ 1- 2+ 2- 3+ 3-".words() {
+        expect read_file("state{name}") == "{round}\n5.5\n"
+      }
+    }
+  )
+}
+
+test "the deadline runs from the first result, and half a pair doesn't count" with scenarios {
+  with_barrier(() => {
+    wait(24h)
+    lonely = start_waiters("2+", 1, "1000 1000")
+    wait(5m)
+    survivors = start_waiters("1+ 1- 3+ 3-", 1)
+    wait(5m - 1ms)
+    expect are_waiting(lonely + survivors)
+    expect_ends(survivors, 0, "kept 1\nmembers 1+ 1- 3+ 3-\nnext 2\n")
+    expect_ends(lonely, 3, "excluded 1\nmembers 1+ 1- 3+ 3-\n")
+    expect read_file("state1+") == "1\n2\n"
+  })
+}
+
+test "with too few pairs, a round stays open until there are enough" with scenarios {
+  with_barrier(() => {
+    waiters = start_waiters("1+ 1- 2+", 1)
+    wait(12m)
+    expect are_waiting(waiters)
+    expect waiters[0].stderr()
+      == "meet: round 1 is past its deadline, with too few complete pairs\n"
+    expect_ends(waiters + start_waiters("2-", 1), 0, "kept 1\nmembers 1+ 1- 2+ 2-\nnext 2\n")
+  })
+}
+
+test "a clock that's set back doesn't hold the round open" with scenarios {
+  with_barrier(() => {
+    waiters = start_waiters("1+ 1- 2+ 2-", 1)
+    wait(1m)
+    move_clock(0s - 24h)
+    wait(9m)
+    expect_ends(waiters, 0, "kept 1\nmembers 1+ 1- 2+ 2-\nnext 2\n")
+  })
+}
+
+test "a member's first numbers stand, and leaving them again is safe" with scenarios {
+  with_barrier(() => {
+    waiters = start_waiters("1+ 1- 2+ 2- 3+", 1)
+    wait(1s)
+    waiters[0].signal(:kill)
+    other_numbers = refused("this member has already left other numbers for round 1")
+    expect run_command(arrival("1+", 1, "7 7")) == other_numbers
+
+    report = "kept 1\nmembers 1+ 1- 2+ 2- 3+ 3-\nnext 2\n"
+    expect_ends(start_waiters("1+ 3-", 1), 0, report)
+    expect run_command(arrival("1+", 1, "7 7")) == other_numbers
+    expect run_command(arrival("1+", 1, "1 2")) == CommandResult { stdout: report }
+    expect read_file("state1+") == "1\n2\n"
+  })
+}
+
+test "a result that doesn't fit is refused" with scenarios {
+  with_barrier(() => {
+    expect run_command(arrival("1+", 1, "1 2 3")) == refused("expected 2 numbers, but found 3")
+    expect run_command(arrival("1+", 1, "inf 2"))
+      == refused("value 1 isn't a finite decimal number")
+    expect run_command(arrival("4+", 1, "1 2")) == refused("there's no pair 4: the last one is 3")
+    expect run_command(arrival("1+", 2, "1 2")) == refused("round 2 hasn't opened yet")
+    expect run_command(arrival("1+", 0, "1 2")).exit_code == 2
+  })
 }
