@@ -2,6 +2,7 @@
 //
 //   start                 the plan, and the state that round 1 starts from
 //   rounds/7/3+.result    a member's numbers for round 7
+//   rounds/7/3+.restart   says that the member was given the state that round 7 starts from
 //   rounds/7/clock        when the deadline began to run
 //   closed/7              the pairs that round 7 closed with, and their average
 //
@@ -23,6 +24,8 @@ pub Plan is Json { is_saved = true }
 pub data Verdict { round: Round, pairs: List<Pair> }
 pub Verdict is Json { is_saved = true }
 
+pub fn Verdict.keeps(self, member: Member) -> Bool { @pairs.has(member.pair) }
+
 // Says whose a record is, so that one that was moved or copied by hand isn't taken for another.
 data Label { round: Round, member: Member }
 Label is Json { is_saved = true }
@@ -41,6 +44,7 @@ pub type Refusal =
   | no_such_member(Member, pairs: Pair)
   | wrong_size(found: Size, expected: Size)
   | not_open(Round)
+  | not_restarted(Round)
   | other_result(Round)
 
 pub Refusal is Shown {
@@ -53,6 +57,7 @@ pub Refusal is Shown {
       :no_such_member(member, pairs) => "there's no pair {member.pair}: the last one is {pairs}"
       :wrong_size(found, expected) => "expected {expected} numbers, but found {found}"
       :not_open(round) => "round {round} hasn't opened yet"
+      :not_restarted(round) => "this member was left behind, and has to join before round {round}"
       :other_result(round) => "this member has already left other numbers for round {round}"
     }
   }
@@ -140,6 +145,23 @@ pub fn Barrier.arrived(self, round: Round) -> List<Member> {
   names.filter_map(name => Member.read(try name.strip_suffix(".result")))
 }
 
+fn Barrier.restart_path(self, round: Round, member: Member) -> Path {
+  "{@round_folder(round)}/{member}.restart"
+}
+
+// Notes that a member is being given the state that this round starts from.
+pub fn Barrier.note_restart(self, round: Round, member: Member) {
+  folder = @round_folder(round)
+  io.make_folders(folder)
+  _ = records.publish(@restart_path(round, member), folder, Label { round, member }, _ => {})
+}
+
+pub fn Barrier.was_restarted(self, round: Round, member: Member) -> Bool {
+  record = records.open<Label>(@restart_path(round, member)) else return false
+  if record.header != Label { round, member } { fail record.damaged() }
+  true
+}
+
 // Returns when a round's deadline began to run, or none if it hasn't.
 pub fn Barrier.clock(self, round: Round) -> Moment? {
   record = try records.open<RoundClock>("{@round_folder(round)}/clock")
@@ -183,6 +205,18 @@ fn Barrier.open_verdict(self, round: Round) -> Record<Verdict>? {
 
 // Returns none while the round is open.
 pub fn Barrier.verdict(self, round: Round) -> Verdict? { (try @open_verdict(round)).header }
+
+// Returns the round after the last one that has closed.
+pub fn Barrier.open_round(self) -> Round {
+  closed = io.list_names(@closed_folder()).filter_map(name => Round.of(try name.to_int()))
+  if closed.max() is some(last) { last + 1 } else { 1 }
+}
+
+// Returns the verdict that opened a round, or none for round 1.
+pub fn Barrier.verdict_before(self, round: Round) -> Verdict? {
+  if round == 1 { return none }
+  @verdict(round - 1) else fail Refusal.not_open(round)
+}
 
 // Writes the state that a round starts from, as text. That's the average of the round before it.
 pub fn Barrier.export_state(self, round: Round, out: Path) {

@@ -3,9 +3,11 @@ import cli
 import io
 import ./barrier { Barrier, Plan, Round, Verdict }
 import ./closing { Ensemble }
-import ./meeting
+import ./meeting { Outcome }
 import ./members { Member, Pair }
 import ./numbers
+
+const excluded_code: u8 = 3
 
 // A repeating barrier in a folder, at which paired copies of a model average their numbers.
 type Command =
@@ -51,29 +53,32 @@ fn init(folder: Path, state: Path?, options: Init) -> u8 {
   0
 }
 
-fn join(folder: Path, member: Member, out: Path) -> u8 {
-  place = open_beside(folder, out)
-  place.check_member(member)
-  place.export_state(1, out)
-  Console.print("next 1")
-  0
-}
-
 fn member_line(verdict: Verdict) -> Text {
   "members " + members.of_pairs(verdict.pairs).map(member => member.text()).join(" ")
 }
 
-fn arrive(folder: Path, member: Member, round: Round, result: Path?, out: Path) -> u8 {
-  place = open_beside(folder, out)
-  verdict = meeting.arrive(place, member, round, read_numbers(result))
-  if not verdict.pairs.has(member.pair) {
-    Console.print("excluded {round}\n{member_line(verdict)}")
-    return 3
+// The state comes first, so that it's there for whoever reads the report.
+fn deliver(place: Barrier, member: Member, outcome: Outcome, out: Path) {
+  place.export_state(outcome.next, out)
+  if outcome.verdict is some(verdict) {
+    Console.print("{if verdict.keeps(member) { "kept" } else { "excluded" }} {verdict.round}")
+    Console.print(member_line(verdict))
   }
 
-  place.export_state(round + 1, out)
-  Console.print("kept {round}\n{member_line(verdict)}\nnext {round + 1}")
+  Console.print("next {outcome.next}")
+}
+
+fn join(folder: Path, member: Member, out: Path) -> u8 {
+  place = open_beside(folder, out)
+  deliver(place, member, meeting.join(place, member), out)
   0
+}
+
+fn arrive(folder: Path, member: Member, round: Round, result: Path?, out: Path) -> u8 {
+  place = open_beside(folder, out)
+  outcome = meeting.arrive(place, member, round, read_numbers(result))
+  deliver(place, member, outcome, out)
+  if outcome.verdict is some(verdict) and verdict.keeps(member) { 0 } else { excluded_code }
 }
 
 fn run(command: Command) -> u8 {

@@ -114,7 +114,8 @@ test "the deadline runs from the first result, and half a pair doesn't count" wi
     wait(5m - 1ms)
     expect are_waiting(lonely + survivors)
     expect_ends(survivors, 0, "kept 1\nmembers 1+ 1- 3+ 3-\nnext 2\n")
-    expect_ends(lonely, 3, "excluded 1\nmembers 1+ 1- 3+ 3-\n")
+    expect_ends(lonely, 3, "excluded 1\nmembers 1+ 1- 3+ 3-\nnext 2\n")
+    expect read_file("state2+") == "1\n2\n"
     expect read_file("state1+") == "1\n2\n"
   })
 }
@@ -164,5 +165,67 @@ test "a result that doesn't fit is refused" with scenarios {
     expect run_command(arrival("4+", 1, "1 2")) == refused("there's no pair 4: the last one is 3")
     expect run_command(arrival("1+", 2, "1 2")) == refused("round 2 hasn't opened yet")
     expect run_command(arrival("1+", 0, "1 2")).exit_code == 2
+  })
+}
+
+// Has pairs 1 and 2 close a round without pair 3.
+fn close_with_two_pairs(round: Int, result: Str) {
+  waiters = start_waiters("1+ 1- 2+ 2-", round, result)
+  wait(10m)
+  expect_ends(waiters, 0, "kept {round}\nmembers 1+ 1- 2+ 2-\nnext {round + 1}\n")
+}
+
+test "a late result enters neither its round nor the next" with scenarios {
+  with_barrier(() => {
+    close_with_two_pairs(1, "1 1")
+    expect_ends(
+      start_waiters("3+ 3-", 1, "900 900"),
+      3,
+      "excluded 1\nmembers 1+ 1- 2+ 2-\nnext 2\n",
+    )
+    expect read_file("state3+") == "1\n1\n"
+    close_with_two_pairs(2, "2 2")
+    expect read_file("state1+") == "2\n2\n"
+  })
+}
+
+test "a straggler can't pass its numbers off as the next round's" with scenarios {
+  with_barrier(() => {
+    close_with_two_pairs(1, "1 1")
+    expect run_command(arrival("3+", 2, "900 900"))
+      == refused("this member was left behind, and has to join before round 2")
+
+    // A restart is for one member and one round.
+    expect run_command("join run 3+ --out state").exit_code == 0
+    expect run_command(arrival("3-", 2, "900 900")).exit_code == 1
+    close_with_two_pairs(2, "2 2")
+    expect run_command(arrival("3+", 3, "900 900")).exit_code == 1
+  })
+}
+
+test "stragglers restart from the latest state, and count again" with scenarios {
+  with_barrier(() => {
+    for round in 1..=3 { close_with_two_pairs(round, "{round} 0") }
+    expect_ends(start_waiters("3+", 1), 3, "excluded 1\nmembers 1+ 1- 2+ 2-\nnext 4\n")
+    expect run_command("join run 3- --out state3-")
+      == CommandResult { stdout: "excluded 3\nmembers 1+ 1- 2+ 2-\nnext 4\n" }
+    expect read_file("state3+") == "3\n0\n" and read_file("state3-") == "3\n0\n"
+
+    waiters = start_waiters("1+ 1- 2+ 2-", 4, "1 1") + start_waiters("3+ 3-", 4, "4 7")
+    expect_ends(waiters, 0, "kept 4\nmembers 1+ 1- 2+ 2- 3+ 3-\nnext 5\n")
+    expect read_file("state3+") == "2\n3\n"
+  })
+}
+
+test "a member that was killed as it waited takes up its wait with join" with scenarios {
+  with_barrier(() => {
+    waiters = start_waiters("1+ 1- 2+ 2-", 1)
+    wait(1m)
+    for waiter in waiters { waiter.signal(:kill) }
+    rejoined = [start_command("join run 1- --out state")]
+    wait(9m - 1ms)
+    expect are_waiting(rejoined)
+    expect_ends(rejoined, 0, "kept 1\nmembers 1+ 1- 2+ 2-\nnext 2\n")
+    expect read_file("state") == "1\n2\n"
   })
 }

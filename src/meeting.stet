@@ -6,20 +6,52 @@ import ./members { Member }
 
 const poll_interval = 500ms
 
-// Leaves a member's result, unless the round has closed, and returns the round's verdict.
-pub fn arrive(place: Barrier, member: Member, round: Round, result: [u8]) -> Verdict {
+// What a member is told: a verdict, unless no round has closed yet, and which round to work on.
+pub data Outcome { verdict: Verdict?, next: Round }
+
+// Leaves a member's result, unless the round has closed, and waits for the round's verdict.
+pub fn arrive(place: Barrier, member: Member, round: Round, result: [u8]) -> Outcome {
   place.check_member(member)
   place.check_size(result)
-  if place.verdict(round) is some(verdict) {
+  verdict = if place.verdict(round) is some(earlier) {
     place.check_same_result(round, member, result)
-    return verdict
+    earlier
+  } else {
+    enter(place, member, round, result)
+    wait_for_verdict(place, round)
   }
 
-  if round > 1 and place.verdict(round - 1) is none { fail Refusal.not_open(round) }
+  if verdict.keeps(member) { return Outcome { verdict, next: round + 1 } }
 
-  // The round may close at any moment from here on. Its verdict then says whether this counted.
+  // The others may be several rounds ahead by now.
+  next = max(place.open_round(), round + 1)
+  place.note_restart(next, member)
+  Outcome { verdict, next }
+}
+
+// The round may close at any moment during this. Its verdict then says whether the result counted.
+fn enter(place: Barrier, member: Member, round: Round, result: [u8]) {
+  // A member that was left behind can only have stale numbers until it has been restarted.
+  if place.verdict_before(round) is some(previous) and not previous.keeps(member) {
+    if not place.was_restarted(round, member) { fail Refusal.not_restarted(round) }
+  }
+
   place.leave(round, member, result)
-  wait_for_verdict(place, round)
+}
+
+// Finds the round that a member should work on, when it starts or has lost its place. If the open
+// round has its result already, that means waiting for the round to close.
+pub fn join(place: Barrier, member: Member) -> Outcome {
+  place.check_member(member)
+  var next = place.open_round()
+  if place.arrived(next).has(member) {
+    _ = wait_for_verdict(place, next)
+    next = place.open_round()
+  }
+
+  verdict = place.verdict_before(next)
+  if verdict is some(latest) and not latest.keeps(member) { place.note_restart(next, member) }
+  Outcome { verdict, next }
 }
 
 // Waits in a round that has a result.
