@@ -11,6 +11,7 @@
 import io
 import json { Json }
 import time
+import ./bell { Bell }
 import ./closing { Ensemble }
 import ./members { Member, Pair }
 import ./numbers
@@ -205,6 +206,9 @@ fn Barrier.open_verdict(self, round: Round) -> Record<Verdict>? {
 
 // Returns none while the round is open.
 pub fn Barrier.verdict(self, round: Round) -> Verdict? { (try @open_verdict(round)).header }
+
+// Returns a bell that rings when a round closes.
+pub fn Barrier.bell(self) -> Bell { Bell.on(@closed_folder()) }
 
 // Returns the round after the last one that has closed.
 pub fn Barrier.open_round(self) -> Round {

@@ -229,3 +229,12 @@ test "a member that was killed as it waited takes up its wait with join" with sc
     expect read_file("state") == "1\n2\n"
   })
 }
+
+test "waiters wake when the round closes, and not at their next look" with scenarios {
+  with_barrier(() => {
+    waiters = start_waiters("1+ 1- 2+ 2- 3+", 1)
+    wait(1s + 100ms)
+    expect run_command(arrival("3-", 1, "1 2")).exit_code == 0
+    expect waiters.all(waiter => waiter.wait_for_exit(10ms) == 0)
+  })
+}

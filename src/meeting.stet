@@ -1,5 +1,4 @@
 // What a member does at the barrier: leave its numbers, wait, and close the round if it may.
-import tasks
 import ./barrier { Barrier, Refusal, Round, Verdict }
 import ./closing
 import ./members { Member }
@@ -54,11 +53,12 @@ pub fn join(place: Barrier, member: Member) -> Outcome {
   Outcome { verdict, next }
 }
 
-// Waits in a round that has a result.
+// Waits in a round that has a result. Arrivals don't wake the waiters, since whoever completes the
+// round comes here and closes it. The regular look is for when that member dies first.
 fn wait_for_verdict(place: Barrier, round: Round) -> Verdict {
   place.start_clock(round)
   began = Clock.monotonic()
-  var has_warned = false
+  var bell = place.bell(), has_warned = false
   loop {
     if place.verdict(round) is some(verdict) { return verdict }
 
@@ -75,7 +75,7 @@ fn wait_for_verdict(place: Barrier, round: Round) -> Verdict {
       has_warned = true
     }
 
-    _ = tasks.sleep(if is_overdue { poll_interval } else { min(left, poll_interval) })
+    bell.wait(if is_overdue { poll_interval } else { min(left, poll_interval) })
   }
 }
 
