@@ -1,9 +1,10 @@
-// A barrier's folder, whose files are all records:
+// A barrier's folder, whose files are all records (see records.stet):
 //
 //   start                 the plan, and the state that round 1 starts from
 //   rounds/7/3+.result    a member's numbers for round 7
 //   rounds/7/3+.restart   says that the member was given the state that round 7 starts from
 //   rounds/7/clock        when the deadline began to run
+//   rounds/7/turn-0/      an empty folder, locked by a waiter that's working out the average
 //   closed/7              the pairs that round 7 closed with, and their average
 //
 // A round is closed once its record is in closed/. Only one can ever be published there, and every
@@ -176,22 +177,49 @@ pub fn Barrier.start_clock(self, round: Round) {
   _ = records.publish("{folder}/clock", folder, RoundClock { started: Clock.now() }, _ => {})
 }
 
+// Calls `work` and returns true, unless another waiter has this turn. The kernel frees the turn of
+// one that dies. Turns only save work: any number of waiters can safely close a round at once.
+pub fn Barrier.with_turn<E>(self, round: Round, turn: Int, work: fn() fails E) -> Bool {
+  folder: Path = "{@round_folder(round)}/turn-{turn}/"
+  io.make_folders(folder, durable: false)
+  _lock = io.lock(folder, 0s) catch e {
+    if e.reason is :busy { return false }
+    if e.reason is not :unsupported { fail e }
+    work()  // This disk has no locks.
+    return true
+  }
+
+  work()
+  true
+}
+
+// Another waiter closed the round while this one was working out the average.
+type Overtaken {}
+
 // Publishes these pairs and their average as a round's verdict, unless it has one already.
 pub fn Barrier.close(self, round: Round, pairs: [Pair]) {
   kept = members.of_pairs(pairs)
   verdict = Verdict { round, pairs: copy pairs }
   _ = records.publish(@verdict_path(round), @round_folder(round), verdict, add => {
     for index in 0..records.block_count(@size) {
-      // A result is opened for each block, as there may be more members than file descriptors.
-      rows = kept.map(member => {
-        record =
-          @open_result(round, member) else fail io.error(@result_path(round, member), :missing)
-        record.block(index)
-      })
-
+      if io.exists(@verdict_path(round)) { fail Overtaken {} }
+      rows = kept.map(member => @result_block(round, member, index))
       add(numbers.encode(numbers.mean_of_rows(rows)))
     }
-  })
+  }) catch e {
+    match e {
+      Overtaken(_) => {}
+      records.Damaged(damaged) => fail damaged
+      // The operator may remove a round's folder as soon as it has closed.
+      io.Error(cause) => if cause.reason is not :missing or @verdict(round) is none { fail cause }
+    }
+  }
+}
+
+// A result is opened for each block, as there may be more members than file descriptors.
+fn Barrier.result_block(self, round: Round, member: Member, index: Size) -> List<F64> {
+  record = @open_result(round, member) else fail io.error(@result_path(round, member), :missing)
+  record.block(index)
 }
 
 fn Barrier.open_verdict(self, round: Round) -> Record<Verdict>? {

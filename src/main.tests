@@ -1,4 +1,5 @@
 // These tests run the real main on a simulated machine.
+import sim
 import server/scenarios {
   CommandResult, HostProcess, check_all_or_nothing, check_concurrent, move_clock, read_file,
   run_command, start_command, wait, write_file,
@@ -236,5 +237,43 @@ test "waiters wake when the round closes, and not at their next look" with scena
     wait(1s + 100ms)
     expect run_command(arrival("3-", 1, "1 2")).exit_code == 0
     expect waiters.all(waiter => waiter.wait_for_exit(10ms) == 0)
+  })
+}
+
+// Leaves these members' results in round 1, with nobody waiting for it.
+fn leave_and_die(names: Str, result: Str) {
+  waiters = start_waiters(names, 1, result)
+  wait(1s)
+  for waiter in waiters { waiter.signal(:kill) }
+}
+
+test "a closer that freezes or dies at any step can't hold up or split the others" with scenarios {
+  with_barrier(() => {
+    leave_and_die("1+ 1- 2+ 2- 3+", "1 1")
+    wait(10m)
+    command = arrival("3-", 1, "7 13")
+    step = each(1..=200)
+    dies = each(false, true)
+    (woken, seen) = sim.pause_at_file_operation(
+      step,
+      1h,
+      () => run_command(command),
+      caller => {
+        if dies { sim.kill(caller) }
+        other = start_command("join run 1+ --out state1+")
+        expect other.wait_for_exit(if dies { 1s } else { 6s }) == 0
+        other.stdout()
+      },
+    )
+
+    if step == 200 { expect seen is none }  // So no step was left out.
+    report = seen else return
+    counted = report == "kept 1\nmembers 1+ 1- 2+ 2- 3+ 3-\nnext 2\n"
+    expect counted or report == "kept 1\nmembers 1+ 1- 2+ 2-\nnext 2\n"
+    expect read_file("state1+") == if counted { "2\n3\n" } else { "1\n1\n" }
+
+    last = if dies { run_command(command) } else { woken }
+    expect last.stdout == if counted { report } else { report.replace("kept", "excluded") }
+    expect read_file("state3-") == read_file("state1+")
   })
 }

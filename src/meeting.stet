@@ -5,6 +5,9 @@ import ./members { Member }
 
 const poll_interval = 500ms
 
+// How long a waiter leaves the closing to another, before it supposes that one to be frozen.
+const patience = 5s
+
 // What a member is told: a verdict, unless no round has closed yet, and which round to work on.
 pub data Outcome { verdict: Verdict?, next: Round }
 
@@ -58,7 +61,7 @@ pub fn join(place: Barrier, member: Member) -> Outcome {
 fn wait_for_verdict(place: Barrier, round: Round) -> Verdict {
   place.start_clock(round)
   began = Clock.monotonic()
-  var bell = place.bell(), has_warned = false
+  var bell = place.bell(), has_warned = false, closable_since: MonotonicTime? = none
   loop {
     if place.verdict(round) is some(verdict) { return verdict }
 
@@ -66,11 +69,13 @@ fn wait_for_verdict(place: Barrier, round: Round) -> Verdict {
     left = time_left(place, round, Clock.monotonic() - began)
     is_overdue = left <= 0s
     if closing.decide(place.plan.ensemble, place.arrived(round), is_overdue) is some(pairs) {
-      place.close(round, pairs)
-      continue
-    }
-
-    if is_overdue and not has_warned {
+      // At the deadline every waiter gets here, and each would read every result. So one has the
+      // turn, and each time that patience runs out there's a new turn for one more.
+      since = closable_since else Clock.monotonic()
+      closable_since = since
+      turn = (Clock.monotonic() - since).ms() / patience.ms()
+      if place.with_turn(round, turn, () => place.close(round, pairs)) { continue }
+    } else if is_overdue and not has_warned {
       Log.line("meet: round {round} is past its deadline, with too few complete pairs")
       has_warned = true
     }
