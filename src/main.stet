@@ -8,29 +8,29 @@ import ./members { Member, Pair }
 import ./numbers
 
 const excluded_code: u8 = 3
+const still_open_code: u8 = 4
 
 // A repeating barrier in a folder, at which paired copies of a model average their numbers.
 type Command =
   | init(folder: cli.File, state: cli.FileOrDash, Init)  // create a barrier, with a starting state
-  | join(folder: cli.File, member: Member, Join)         // get the state to start or restart from
+  | join(folder: cli.File, member: Member, Attend)       // get the state to start or restart from
   // leave a round's numbers, and wait for its average
-  | arrive(folder: cli.File, member: Member, round: Round, result: cli.FileOrDash, Arrive)
+  | arrive(folder: cli.File, member: Member, round: Round, result: cli.FileOrDash, Attend)
 
 Command is cli.Cli
 
 data Init {
-  pairs: Pair,         // how many pairs of members there are
-  quorum: Pair,        // how many complete pairs are enough after the deadline
-  deadline: Duration,  // how long a round waits after its first result
-} where quorum <= pairs, "--quorum is above --pairs", deadline >= 0s, "--deadline is negative"
+  pairs: Pair,     // how many pairs of members there are
+  quorum: Pair,    // how many complete pairs are enough after the deadline
+  deadline: Span,  // how long a round waits after its first result
+} where quorum <= pairs, "--quorum is above --pairs"
 
-data Join {
-  out: cli.File,  // where to write the state
+data Attend {
+  out: cli.File,   // where to write the state to go on from
+  timeout: Span?,  // give up waiting after this long, and exit with 4
 }
 
-data Arrive {
-  out: cli.File,  // where to write the state to go on from
-}
+type Span = Duration where it >= 0s, "can't be negative"
 
 type OutputInside {}
 
@@ -68,15 +68,17 @@ fn deliver(place: Barrier, member: Member, outcome: Outcome, out: Path) {
   Console.print("next {outcome.next}")
 }
 
-fn join(folder: Path, member: Member, out: Path) -> u8 {
+fn join(folder: Path, member: Member, options: Attend) -> u8 {
+  out = options.out.path()
   place = open_beside(folder, out)
-  deliver(place, member, meeting.join(place, member), out)
+  deliver(place, member, meeting.join(place, member, options.timeout else forever), out)
   0
 }
 
-fn arrive(folder: Path, member: Member, round: Round, result: Path?, out: Path) -> u8 {
+fn arrive(folder: Path, member: Member, round: Round, result: Path?, options: Attend) -> u8 {
+  out = options.out.path()
   place = open_beside(folder, out)
-  outcome = meeting.arrive(place, member, round, read_numbers(result))
+  outcome = meeting.arrive(place, member, round, read_numbers(result), options.timeout else forever)
   deliver(place, member, outcome, out)
   if outcome.verdict is some(verdict) and verdict.keeps(member) { 0 } else { excluded_code }
 }
@@ -84,14 +86,16 @@ fn arrive(folder: Path, member: Member, round: Round, result: Path?, out: Path) 
 fn run(command: Command) -> u8 {
   match command {
     :init(folder, state, options) => init(folder.path(), state.path(), options)
-    :join(folder, member, options) => join(folder.path(), member, options.out.path())
+    :join(folder, member, options) => join(folder.path(), member, options)
     :arrive(folder, member, round, result, options) => {
-      arrive(folder.path(), member, round, result.path(), options.out.path())
+      arrive(folder.path(), member, round, result.path(), options)
     }
   }
 }
 
 fn main() -> u8 {
   command = cli.read<Command>("meet") catch e { return cli.report(e) }
-  run(command) catch e { io.report(1, "meet: {e}") }
+  run(command) catch e {
+    io.report(if e is meeting.StillOpen(_) { still_open_code } else { 1 }, "meet: {e}")
+  }
 }

@@ -277,3 +277,36 @@ test "a closer that freezes or dies at any step can't hold up or split the other
     expect read_file("state3-") == read_file("state1+")
   })
 }
+
+test "a member that gives up waiting still counts" with scenarios {
+  with_barrier(() => {
+    impatient = start_command(arrival("1+", 1, "5 6") + " --timeout 1m")
+    wait(1m - 1ms)
+    expect are_waiting([impatient])
+    expect_ends([impatient], 4, "")
+    expect impatient.stderr()
+      == "meet: round 1 is still open, and this member's result stays in it\n"
+    expect run_command("join run 1+ --out state1+ --timeout 0s").exit_code == 4
+    expect read_file("state1+") is none
+
+    waiters = start_waiters("1- 2+ 2-", 1, "1 2")
+    wait(9m)
+    expect_ends(waiters, 0, "kept 1\nmembers 1+ 1- 2+ 2-\nnext 2\n")
+    expect read_file("state1-") == "2\n3\n"
+  })
+}
+
+test "a member that doesn't wait at all still gets past a frozen closer" with scenarios {
+  with_barrier(() => {
+    leave_and_die("1+ 1- 2+ 2-", "1 1")
+    wait(10m)
+    _ = sim.pause_at_file_operation(
+      each(1..=120),
+      1h,
+      () => run_command("join run 1- --out state1-"),
+      _ => {
+        expect run_command("join run 1+ --out state1+ --timeout 0s").exit_code == 0
+      },
+    )
+  })
+}

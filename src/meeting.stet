@@ -11,8 +11,23 @@ const patience = 5s
 // What a member is told: a verdict, unless no round has closed yet, and which round to work on.
 pub data Outcome { verdict: Verdict?, next: Round }
 
+// The member gave up waiting. Its result stays in the round, and may still count.
+pub data StillOpen { round: Round }
+
+pub StillOpen is Shown {
+  fn text(self) -> LogLine {
+    "round {@round} is still open, and this member's result stays in it"
+  }
+}
+
 // Leaves a member's result, unless the round has closed, and waits for the round's verdict.
-pub fn arrive(place: Barrier, member: Member, round: Round, result: [u8]) -> Outcome {
+pub fn arrive(
+  place: Barrier,
+  member: Member,
+  round: Round,
+  result: [u8],
+  timeout: Duration,
+) -> Outcome {
   place.check_member(member)
   place.check_size(result)
   verdict = if place.verdict(round) is some(earlier) {
@@ -20,7 +35,7 @@ pub fn arrive(place: Barrier, member: Member, round: Round, result: [u8]) -> Out
     earlier
   } else {
     enter(place, member, round, result)
-    wait_for_verdict(place, round)
+    wait_for_verdict(place, round, timeout)
   }
 
   if verdict.keeps(member) { return Outcome { verdict, next: round + 1 } }
@@ -43,11 +58,11 @@ fn enter(place: Barrier, member: Member, round: Round, result: [u8]) {
 
 // Finds the round that a member should work on, when it starts or has lost its place. If the open
 // round has its result already, that means waiting for the round to close.
-pub fn join(place: Barrier, member: Member) -> Outcome {
+pub fn join(place: Barrier, member: Member, timeout: Duration) -> Outcome {
   place.check_member(member)
   var next = place.open_round()
   if place.arrived(next).has(member) {
-    _ = wait_for_verdict(place, next)
+    _ = wait_for_verdict(place, next, timeout)
     next = place.open_round()
   }
 
@@ -58,7 +73,7 @@ pub fn join(place: Barrier, member: Member) -> Outcome {
 
 // Waits in a round that has a result. Arrivals don't wake the waiters, since whoever completes the
 // round comes here and closes it. The regular look is for when that member dies first.
-fn wait_for_verdict(place: Barrier, round: Round) -> Verdict {
+fn wait_for_verdict(place: Barrier, round: Round, timeout: Duration) -> Verdict {
   place.start_clock(round)
   began = Clock.monotonic()
   var bell = place.bell(), has_warned = false, closable_since: MonotonicTime? = none
@@ -66,7 +81,8 @@ fn wait_for_verdict(place: Barrier, round: Round) -> Verdict {
     if place.verdict(round) is some(verdict) { return verdict }
 
     // The time is read before the results are listed, so that all who were in time are seen.
-    left = time_left(place, round, Clock.monotonic() - began)
+    waited = Clock.monotonic() - began
+    left = time_left(place, round, waited)
     is_overdue = left <= 0s
     if closing.decide(place.plan.ensemble, place.arrived(round), is_overdue) is some(pairs) {
       // At the deadline every waiter gets here, and each would read every result. So one has the
@@ -75,12 +91,20 @@ fn wait_for_verdict(place: Barrier, round: Round) -> Verdict {
       closable_since = since
       turn = (Clock.monotonic() - since).ms() / patience.ms()
       if place.with_turn(round, turn, () => place.close(round, pairs)) { continue }
+
+      // Members that only wait briefly would otherwise never take over from a frozen one.
+      if waited >= timeout {
+        place.close(round, pairs)
+        continue
+      }
     } else if is_overdue and not has_warned {
       Log.line("meet: round {round} is past its deadline, with too few complete pairs")
       has_warned = true
     }
 
-    bell.wait(if is_overdue { poll_interval } else { min(left, poll_interval) })
+    if waited >= timeout { fail StillOpen { round } }
+    pause = min(poll_interval, timeout - waited)
+    bell.wait(if is_overdue { pause } else { min(pause, left) })
   }
 }
 
