@@ -46,6 +46,7 @@ pub type Refusal =
   | no_such_member(Member, pairs: Pair)
   | wrong_size(found: Size, expected: Size)
   | not_open(Round)
+  | not_closed(Round)
   | not_restarted(Round)
   | other_result(Round)
 
@@ -59,6 +60,7 @@ pub Refusal is Shown {
       :no_such_member(member, pairs) => "there's no pair {member.pair}: the last one is {pairs}"
       :wrong_size(found, expected) => "expected {expected} numbers, but found {found}"
       :not_open(round) => "round {round} hasn't opened yet"
+      :not_closed(round) => "round {round} hasn't closed"
       :not_restarted(round) => "this member was left behind, and has to join before round {round}"
       :other_result(round) => "this member has already left other numbers for round {round}"
     }
@@ -251,12 +253,13 @@ pub fn Barrier.verdict_before(self, round: Round) -> Verdict? {
 }
 
 // Writes the state that a round starts from, as text. That's the average of the round before it.
-pub fn Barrier.export_state(self, round: Round, out: Path) {
+// With no `out`, it goes to standard output.
+pub fn Barrier.export_state(self, round: Round, out: Path?) {
   if round == 1 { return export(open_start(@top), out) }
   export(@open_verdict(round - 1) else fail Refusal.not_open(round), out)
 }
 
-fn export<T>(record: Record<T>, out: Path) {
+fn export<T>(record: Record<T>, out: Path?) {
   io.save_or_print(
     out,
     add => for index in 0..records.block_count(record.count) {

@@ -12,10 +12,16 @@ const still_open_code: u8 = 4
 
 // A repeating barrier in a folder, at which paired copies of a model average their numbers.
 type Command =
-  | init(folder: cli.File, state: cli.FileOrDash, Init)  // create a barrier, with a starting state
-  | join(folder: cli.File, member: Member, Attend)       // get the state to start or restart from
+  // create a barrier, with the state that round 1 starts from
+  | init(folder: cli.File, state: cli.FileOrDash, Init)
+  // get the state to start or restart from
+  | join(folder: cli.File, member: Member, Attend)
   // leave a round's numbers, and wait for its average
   | arrive(folder: cli.File, member: Member, round: Round, result: cli.FileOrDash, Attend)
+  // say who the open round is waiting for
+  | status(folder: cli.File)
+  // print a closed round's members, and then its average
+  | show(folder: cli.File, round: Round)
 
 Command is cli.Cli
 
@@ -83,6 +89,34 @@ fn arrive(folder: Path, member: Member, round: Round, result: Path?, options: At
   if outcome.verdict is some(verdict) and verdict.keeps(member) { 0 } else { excluded_code }
 }
 
+fn status(folder: Path) -> u8 {
+  place = barrier.open(folder)
+  round = place.open_round()
+  ensemble = place.plan.ensemble
+  arrived = Set.of(place.arrived(round))
+  Console.print("round {round}")
+  Console.print("quorum {ensemble.quorum} of {ensemble.pairs}")
+  if place.clock(round) is some(started) {
+    Console.print("deadline {started + place.plan.deadline_ms}")
+  }
+
+  for pair in 1..=ensemble.pairs {
+    for member in members.of_pairs([pair]) {
+      Console.print("{if arrived.has(member) { "arrived" } else { "missing" }} {member}")
+    }
+  }
+
+  0
+}
+
+fn show(folder: Path, round: Round) -> u8 {
+  place = barrier.open(folder)
+  verdict = place.verdict(round) else fail barrier.Refusal.not_closed(round)
+  Console.print(member_line(verdict))
+  place.export_state(round + 1, none)
+  0
+}
+
 fn run(command: Command) -> u8 {
   match command {
     :init(folder, state, options) => init(folder.path(), state.path(), options)
@@ -90,6 +124,8 @@ fn run(command: Command) -> u8 {
     :arrive(folder, member, round, result, options) => {
       arrive(folder.path(), member, round, result.path(), options)
     }
+    :status(folder) => status(folder.path())
+    :show(folder, round) => show(folder.path(), round)
   }
 }
 

@@ -1,8 +1,10 @@
 // These tests run the real main on a simulated machine.
+import json
 import sim
+import tasks
 import server/scenarios {
-  CommandResult, HostProcess, check_all_or_nothing, check_concurrent, move_clock, read_file,
-  run_command, start_command, wait, write_file,
+  CommandResult, HostProcess, check_all_or_nothing, check_concurrent, move_clock, power_loss,
+  read_file_bytes, remove_file, read_file, run_command, start_command, wait, write_file,
 }
 
 const init_run = "init run first --pairs 3 --quorum 2 --deadline 10m"
@@ -308,5 +310,147 @@ test "a member that doesn't wait at all still gets past a frozen closer" with sc
         expect run_command("join run 1+ --out state1+ --timeout 0s").exit_code == 0
       },
     )
+  })
+}
+
+test "status says who the open round is waiting for" with scenarios {
+  with_barrier(() => {
+    expect run_command("status run").stdout.lines()[..3]
+      == ["round 1", "quorum 2 of 3", "missing 1+"]
+    close_with_two_pairs(1, "1 1")
+    before = Clock.now()
+    expect run_command(arrival("2-", 2, "1 2") + " --timeout 0s").exit_code == 4
+    clock = read_file("run/rounds/2/clock") else panic("the deadline is running")
+    first_result = json.parse(clock).at("started").decode<Moment>()
+    expect before <= first_result <= Clock.now()
+    wait(1m)
+    expect run_command("status run").stdout == """
+      round 2
+      quorum 2 of 3
+      deadline {first_result + 10m}
+      missing 1+
+      missing 1-
+      missing 2+
+      arrived 2-
+      missing 3+
+      missing 3-
+
+      """
+  })
+}
+
+test "show prints any closed round" with scenarios {
+  with_barrier(() => {
+    for round in 1..=2 { close_with_two_pairs(round, "{round} 0.25") }
+    expect run_command("show run 1") == CommandResult { stdout: "members 1+ 1- 2+ 2-\n1\n0.25\n" }
+    expect run_command("show run 3") == refused("round 3 hasn't closed")
+  })
+}
+
+// Each member has its own power of two, so that a sum says exactly whose numbers are in it. The
+// factor makes every average a whole number.
+const weights: Map<Text, Int> =
+  Map.of_pairs([("1+", 12), ("1-", 24), ("2+", 48), ("2-", 96), ("3+", 192), ("3-", 384)])
+
+fn weighted_arrival(name: Str) -> Text { arrival(name, 1, "{weights[name]} 1") }
+
+// Checks round 1's verdict against the spec, and that these runs were told just that, if anything.
+fn expect_one_story(runs: [(Str, CommandResult)]) {
+  shown = run_command("show run 1")
+  (listed, average) = shown.stdout.cut('\n')
+  names = listed.words().list()[1..]
+  expect listed is "members 1+ 1- 2+ 2-" | "members 1+ 1- 2+ 2- 3+ 3-"
+  expect average == "{names.sum(name => weights[name]) / names.size}\n1\n"
+  for (name, ran) in runs {
+    is_kept = names.has(name)
+    if ran.stdout != "" or ran.exit_code is 0 | 3 {
+      expect ran.stdout == "{if is_kept { "kept" } else { "excluded" }} 1\n{listed}\nnext 2\n"
+    }
+
+    if ran.exit_code is 0 | 3 {
+      expect (ran.exit_code == 0) == is_kept
+      expect read_file("state{name}") == average
+    }
+  }
+}
+
+// Brings round 1 to its deadline, with just 3- missing.
+fn with_overdue_round(scene: fn()) {
+  with_barrier(() => {
+    for name in "1+ 1- 2+ 2- 3+".words() {
+      expect run_command(weighted_arrival(name) + " --timeout 0s").exit_code == 4
+    }
+
+    wait(10m)
+    scene()
+  })
+}
+
+fn race(names: [Str]) -> List<(Str, CommandResult)> {
+  commands = names.map(name => weighted_arrival(name))
+  results = tasks.map(commands, command => run_command(command))
+  List.filled_by(names.size, i => (names[i], results[i]))
+}
+
+test "closers who race a late result all tell one story" with scenarios {
+  with_overdue_round(() => {
+    runs = simulate(only: [], () => race(["1+", "3-", "2-", "3+"]))
+    expect runs.all(((_, ran)) => ran.exit_code is 0 | 3)
+    expect_one_story(runs)
+  })
+}
+
+test "whatever fails, nobody was told a story that doesn't last" with scenarios {
+  set_time_limit(120s)
+  with_overdue_round(() => {
+    runs = simulate(() => race(["1+", "3-"]))
+    power_loss()
+    retries = race(["3-", "1+", "3+"])
+    expect retries.all(((_, ran)) => ran.exit_code is 0 | 3)
+    expect_one_story(runs + retries)
+  })
+}
+
+test "whatever fails, a straggler that was told to restart is let in" with scenarios {
+  with_overdue_round(() => {
+    expect_one_story(race(["1+"]))
+    command = arrival("3-", 1, "900 900")
+    told = simulate(() => run_command(command))
+    power_loss()
+    if told.exit_code != 3 { expect run_command(command).exit_code == 3 }
+    expect read_file("state3-") == "45\n1\n"
+    expect run_command(arrival("3-", 2, "2 2") + " --timeout 0s").exit_code == 4
+  })
+}
+
+test "a result that's misplaced or cut short is reported, and never averaged" with scenarios {
+  with_overdue_round(() => {
+    own = read_file_bytes("run/rounds/1/2+.result") else panic("it was left")
+    other = read_file_bytes("run/rounds/1/1+.result") else panic("it was left")
+    write_file("run/rounds/1/2+.result", each(other, copy own[..own.size - 8]))
+    expect run_command("join run 1+ --out state") == refused(`"run/rounds/1/2+.result" is damaged`)
+
+    remove_file("run/rounds/1/2+.result")
+    expect_one_story(race(["2+", "1+"]))
+  })
+}
+
+test "a verdict that anyone has seen outlasts a power cut, even if its closer never synced"
+    with scenarios {
+  with_overdue_round(() => {
+    step = each(1..=150)
+    (_, seen) = sim.pause_at_file_operation(
+      step,
+      1h,
+      () => race(["1+"]),
+      caller => {
+        sim.kill(caller)
+        run_command("show run 1")
+      },
+    )
+
+    if step == 150 { expect seen is none }  // So no step was left out.
+    power_loss()
+    if seen is some(shown) and shown.exit_code == 0 { expect run_command("show run 1") == shown }
   })
 }
