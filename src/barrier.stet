@@ -248,6 +248,9 @@ pub fn Barrier.open_round(self) -> Round {
 
 // Returns the verdict that opened a round, or none for round 1.
 pub fn Barrier.verdict_before(self, round: Round) -> Verdict? {
+  claim if succeeds { (result is none) == (round == 1) }
+  claim if succeeds and result is some(previous) { previous.round == round - 1 }
+
   if round == 1 { return none }
   @verdict(round - 1) else fail Refusal.not_open(round)
 }

@@ -6,6 +6,35 @@ import ./closing { Ensemble }
 import ./meeting { Outcome }
 import ./members { Member, Pair }
 import ./numbers
+import ./records
+
+// Apart from the state that it hands out, the only files that the program writes are new records.
+claim never uses files except [
+  files.read,
+  records.publish,
+  io.make_folders,
+  io.sync,
+  io.lock,
+  io.save_or_print,
+]
+
+// A round closes only with the pairs that the rule chose, from that round's own results.
+claim before Barrier.close(_, round, pairs) {
+  last Barrier.arrived(_, listed_round) returned arrived
+    and listed_round == round
+    and last closing.decide(_, given, _) returned some(chosen)
+    and given == arrived
+    and chosen == pairs
+}
+
+// A member that the last round left behind can't leave a result until it has been restarted.
+claim before Barrier.leave(_, round, member, _) {
+  last Barrier.verdict_before(_, asked) returned previous
+    and asked == round
+    and if previous is some(verdict) and not verdict.pairs.has(member.pair) {
+      Barrier.was_restarted(round: round, member: member) returned true
+    }
+}
 
 const excluded_code: u8 = 3
 const still_open_code: u8 = 4

@@ -25,16 +25,21 @@ pub fn arrive(
   place: Barrier,
   member: Member,
   round: Round,
-  result: [u8],
+  stored: [u8],
   timeout: Duration,
 ) -> Outcome {
+  // Whether or not it counted, the member hears of its own round, and is sent on to a later one.
+  claim if succeeds {
+    result.verdict is some(told) and told.round == round and result.next > round
+  }
+
   place.check_member(member)
-  place.check_size(result)
+  place.check_size(stored)
   verdict = if place.verdict(round) is some(earlier) {
-    place.check_same_result(round, member, result)
+    place.check_same_result(round, member, stored)
     earlier
   } else {
-    enter(place, member, round, result)
+    enter(place, member, round, stored)
     wait_for_verdict(place, round, timeout)
   }
 
@@ -47,13 +52,13 @@ pub fn arrive(
 }
 
 // The round may close at any moment during this. Its verdict then says whether the result counted.
-fn enter(place: Barrier, member: Member, round: Round, result: [u8]) {
+fn enter(place: Barrier, member: Member, round: Round, stored: [u8]) {
   // A member that was left behind can only have stale numbers until it has been restarted.
   if place.verdict_before(round) is some(previous) and not previous.keeps(member) {
     if not place.was_restarted(round, member) { fail Refusal.not_restarted(round) }
   }
 
-  place.leave(round, member, result)
+  place.leave(round, member, stored)
 }
 
 // Finds the round that a member should work on, when it starts or has lost its place. If the open

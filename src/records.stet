@@ -61,6 +61,10 @@ pub fn publish<T: Json, E>(
   header: T,
   fill: fn(fn([u8]) fails io.Error) fails E | io.Error,
 ) -> Bool {
+  // It can't replace a file, and it removes nothing but its own draft.
+  claim never uses files except [io.stage_with, io.rename_new, io.remove, io.sync_parent, fill]
+  claim before io.remove(removed, _) { io.stage_with(at: removed) returned _ }
+
   draft: Path = "{drafts}/draft-{codec.hex(Random.bytes(16))}"
   io.stage_with(path, draft, add => {
     add("{json.encode(header)}\n")
