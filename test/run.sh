@@ -23,6 +23,22 @@ expect_exit 0 "$PROGRAM" init run first --pairs 2 --quorum 1 --deadline 1s
 expect_exit 0 "$PROGRAM" join run 1+ --out state
 printf '280\n0.5\n' | diff - state
 
+# Pair 1 closes the round without 2+, which then can't overwrite the verdict, even through a link.
+expect_exit 4 "$PROGRAM" arrive run 1+ 1 first --out state --timeout 0s
+echo 290 1.5 | expect_exit 0 "$PROGRAM" arrive run 1- 1 - --out state
+printf 'kept 1\nmembers 1+ 1-\nnext 2\n' | diff - out
+ln -s run/closed/1 link
+expect_exit 1 "$PROGRAM" arrive run 2+ 1 first --out link
+expect_text err "can't be inside"
+expect_exit 3 "$PROGRAM" arrive run 2+ 1 first --out state
+printf '285\n1\n' | diff - state
+
+# A closed round's results can be removed, and the run goes on.
+rm -r run/rounds/1
+expect_exit 0 "$PROGRAM" join run 1+ --out state
+"$PROGRAM" show run 1 | cat > out
+printf 'members 1+ 1-\n285\n1\n' | diff - out
+
 expect_exit 1 "$PROGRAM" join missing 1+ --out state
 expect_text err 'no barrier'
 
