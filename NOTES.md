@@ -22,3 +22,24 @@ SPEC.md is a brief. These are the choices that its owner is likeliest to want ot
 5. The average is that of the listed members' numbers, each counted once, and of nothing else.
 6. A straggler is told that it was excluded, and gets a shared state for a later round.
 7. A copy that dies or freezes, at any point, can't keep the others from closing the round.
+
+## Other rules that a user would notice
+- A member that a round left behind is refused in the next one until `arrive` or `join` has given it
+  that round's state. The barrier can't tell whether the model then really used that state.
+- A member that was in time, but whose opposite wasn't, is excluded and restarted like a straggler.
+- A result that lands after the deadline counts if the closer sees it. One that lands while the
+  average is being worked out may not.
+- A member's first result for a round stands. Other numbers for that round are refused, for as long
+  as the folder keeps the first ones.
+- A result has as many numbers as the starting state. NaN, infinities and numbers too large for a
+  double are refused, so a model that blew up is left behind like any other that's missing.
+- `join` reports on the latest closed round, and exits with 0 even if that one excluded the member.
+- `init` needs an empty or missing folder, and can be repeated with the same plan and state.
+- `--out` can't be inside the barrier's folder.
+- The deadline goes by the wall clock, so one that jumps forward, or a machine whose clock is ahead,
+  ends it early. If the clock is set back, a member still closes once it has itself waited that long.
+- A closer that dies delays the others by up to half a second. One that freezes delays them by about
+  5 seconds, and then another takes over.
+- A damaged file stops each command that needs it, with its name. For a result, remove the file, and
+  its member can leave it again.
+- Files follow the umask, so members that run as different users need one that lets them share.
