@@ -18,11 +18,13 @@ claim never uses files except [
   io.save_or_print,
 ]
 
-// A round closes only with the pairs that the rule chose, from that round's own results.
-claim before Barrier.close(_, round, pairs) {
+// A round closes only with the pairs that the rule chose, by the barrier's own quorum and from that
+// round's own results.
+claim before Barrier.close(place, round, pairs) {
   last Barrier.arrived(_, listed_round) returned arrived
     and listed_round == round
-    and last closing.decide(_, given, _) returned some(chosen)
+    and last closing.decide(ensemble, given, _) returned some(chosen)
+    and ensemble == place.plan.ensemble
     and given == arrived
     and chosen == pairs
 }
