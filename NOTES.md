@@ -19,7 +19,9 @@ SPEC.md is a brief. These are the choices that its owner is likeliest to want ot
    left out.
 3. A round never closes with too few pairs, and nobody is left behind before the deadline.
 4. A result that arrives after closing never enters that round or the next.
-5. The average is that of the listed members' numbers, each counted once, and of nothing else.
+5. The average is that of the listed members' numbers, each counted once, and of nothing else. It's
+   always finite. It's the exact mean if that's a double, and otherwise one of the two doubles on
+   either side of it, so at most one step from the nearest.
 6. A straggler is told that it was excluded, and gets a shared state for a later round.
 7. A copy that dies or freezes, at any point, can't keep the others from closing the round.
 

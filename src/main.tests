@@ -108,6 +108,16 @@ test "when everyone has arrived, all get the average at once, round after round"
   )
 }
 
+test "the largest double can be averaged, and the run goes on" with scenarios {
+  with_barrier(() => {
+    waiters = start_waiters("1+", 1, "1.7976931348623157e308 1")
+      + start_waiters("1- 2+ 2- 3+ 3-", 1, "280 1")
+    expect_ends(waiters, 0, "kept 1\nmembers 1+ 1- 2+ 2- 3+ 3-\nnext 2\n")
+    expect run_command("join run 1+ --out state").exit_code == 0
+    expect read_file("state") == "2.9961552247705263e+307\n1\n"
+  })
+}
+
 test "the deadline runs from the first result, and half a pair doesn't count" with scenarios {
   with_barrier(() => {
     wait(24h)

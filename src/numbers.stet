@@ -60,14 +60,18 @@ fn mean(values: [F64]) -> F64 {
   count = F64(values.size)
   var sum = math.ExactSum.new()
   sum.add_all(values)
-  estimate = sum.value() / count
+  total = sum.value()
 
-  // A mean always fits in an F64, but the sum may not. Scaling by a power of two only loses bits
-  // that are far too small to show in such a mean.
-  if not estimate.is_finite() { return mean(values.map(value => value.ldexp(-64))).ldexp(64) }
+  // A mean always fits in an F64, but the sum may not, or the product below, which can be a little
+  // larger. Scaling by a power of two only loses bits that are far too small to show in such a
+  // mean.
+  if total.abs() > F64.max_value() / 2.0 {
+    return mean(values.map(value => value.ldexp(-64))).ldexp(64)
+  }
 
   // The estimate was rounded twice. Without this correction, a value that every member agrees on
   // could drift from round to round.
+  estimate = total / count
   sum.add_product(estimate, -count)
   estimate + sum.value() / count
 }
