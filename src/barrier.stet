@@ -153,7 +153,7 @@ fn Barrier.restart_path(self, round: Round, member: Member) -> Path {
   "{@round_folder(round)}/{member}.restart"
 }
 
-// Notes that a member is being given the state that this round starts from.
+// Notes that a member has been given the state that this round starts from.
 pub fn Barrier.note_restart(self, round: Round, member: Member) {
   folder = @round_folder(round)
   io.make_folders(folder)

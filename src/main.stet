@@ -38,6 +38,14 @@ claim before Barrier.leave(_, round, member, _) {
     }
 }
 
+// A restart is only noted once that round's state has been written out.
+claim before Barrier.note_restart(place, round, _) {
+  last Barrier.export_state(from, exported, out) returned _
+    and identical(from, place)
+    and exported == round
+    and out is not none
+}
+
 const excluded_code: u8 = 3
 const still_open_code: u8 = 4
 
@@ -96,7 +104,7 @@ fn member_line(verdict: Verdict) -> Text {
 
 // The state comes first, so that it's there for whoever reads the report.
 fn deliver(place: Barrier, member: Member, outcome: Outcome, out: Path) {
-  place.export_state(outcome.next, out)
+  meeting.hand_out(place, member, outcome, out)
   if outcome.verdict is some(verdict) {
     Console.print("{if verdict.keeps(member) { "kept" } else { "excluded" }} {verdict.round}")
     Console.print(member_line(verdict))

@@ -216,6 +216,20 @@ test "a straggler can't pass its numbers off as the next round's" with scenarios
   })
 }
 
+test "a straggler that couldn't be handed its state is still refused" with scenarios {
+  with_barrier(() => {
+    close_with_two_pairs(1, "1 1")
+    write_file("late", "900 900")
+    failed = run_command(each("arrive run 3+ 1 late", "join run 3+") + " --out nodir/state")
+    expect failed.exit_code == 1 and failed.stdout == ""
+    expect run_command("arrive run 3+ 2 late --out state --timeout 0s")
+      == refused("this member was left behind, and has to join before round 2")
+
+    expect run_command("join run 3+ --out state").exit_code == 0
+    expect run_command(arrival("3+", 2, "2 2") + " --timeout 0s").exit_code == 4
+  })
+}
+
 test "stragglers restart from the latest state, and count again" with scenarios {
   with_barrier(() => {
     for round in 1..=3 { close_with_two_pairs(round, "{round} 0") }
@@ -430,6 +444,19 @@ test "whatever fails, a straggler that was told to restart is let in" with scena
     if told.exit_code != 3 { expect run_command(command).exit_code == 3 }
     expect read_file("state3-") == "45\n1\n"
     expect run_command(arrival("3-", 2, "2 2") + " --timeout 0s").exit_code == 4
+  })
+}
+
+test "whatever fails, a straggler is only let in once it has its state" with scenarios {
+  with_overdue_round(() => {
+    expect_one_story(race(["1+"]))
+    command = each(arrival("3-", 1, "900 900"), "join run 3- --out state3-")
+    _ = simulate(() => run_command(command))
+    if each(false, true) { power_loss() }
+    next = run_command(arrival("3-", 2, "900 900") + " --timeout 0s")
+    if next != refused("this member was left behind, and has to join before round 2") {
+      expect next.exit_code == 4 and read_file("state3-") == "45\n1\n"
+    }
   })
 }
 

@@ -46,9 +46,7 @@ pub fn arrive(
   if verdict.keeps(member) { return Outcome { verdict, next: round + 1 } }
 
   // The others may be several rounds ahead by now.
-  next = max(place.open_round(), round + 1)
-  place.note_restart(next, member)
-  Outcome { verdict, next }
+  Outcome { verdict, next: max(place.open_round(), round + 1) }
 }
 
 // The round may close at any moment during this. Its verdict then says whether the result counted.
@@ -71,9 +69,17 @@ pub fn join(place: Barrier, member: Member, timeout: Duration) -> Outcome {
     next = place.open_round()
   }
 
-  verdict = place.verdict_before(next)
-  if verdict is some(latest) and not latest.keeps(member) { place.note_restart(next, member) }
-  Outcome { verdict, next }
+  Outcome { verdict: place.verdict_before(next), next }
+}
+
+// Gives a member the state to go on from. If it was left behind, that lets it in again.
+pub fn hand_out(place: Barrier, member: Member, outcome: Outcome, out: Path) {
+  place.export_state(outcome.next, out)
+
+  // This has to come last, or a member whose state was never written could pass off stale numbers.
+  if outcome.verdict is some(verdict) and not verdict.keeps(member) {
+    place.note_restart(outcome.next, member)
+  }
 }
 
 // Waits in a round that has a result. Arrivals don't wake the waiters, since whoever completes the
