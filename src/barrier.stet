@@ -15,7 +15,7 @@ import time
 import ./bell { Bell }
 import ./closing { Ensemble }
 import ./members { Member, Pair }
-import ./numbers
+import ./numbers { Finite }
 import ./records { Record }
 
 pub type Round = Int where it >= 1
@@ -68,7 +68,7 @@ pub Refusal is Shown {
 }
 
 // Creates a barrier. It's safe to repeat with the same arguments, even at the same time.
-pub fn create(top: Path, plan: Plan, state: [u8]) {
+pub fn create(top: Path, plan: Plan, state: [Finite]) {
   if state.is_empty() { fail Refusal.no_numbers }
   io.make_folders(top)
 
@@ -107,9 +107,8 @@ pub fn Barrier.check_member(self, member: Member) {
   if not @plan.ensemble.has(member) { fail Refusal.no_such_member(member, @plan.ensemble.pairs) }
 }
 
-pub fn Barrier.check_size(self, result: [u8]) {
-  found = result.size / numbers.stored_size
-  if found != @size { fail Refusal.wrong_size(found, @size) }
+pub fn Barrier.check_size(self, result: [Finite]) {
+  if result.size != @size { fail Refusal.wrong_size(result.size, @size) }
 }
 
 fn Barrier.closed_folder(self) -> Path { "{@top}/closed" }
@@ -127,7 +126,7 @@ fn Barrier.open_result(self, round: Round, member: Member) -> Record<Label>? {
 }
 
 // Leaves a member's numbers for a round. The first ones stand, and may be left again.
-pub fn Barrier.leave(self, round: Round, member: Member, result: [u8]) {
+pub fn Barrier.leave(self, round: Round, member: Member, result: [Finite]) {
   folder = @round_folder(round)
   io.make_folders(folder)
   label = Label { round, member }
@@ -137,7 +136,7 @@ pub fn Barrier.leave(self, round: Round, member: Member, result: [u8]) {
 }
 
 // Fails if the folder has other numbers from this member for this round.
-pub fn Barrier.check_same_result(self, round: Round, member: Member, result: [u8]) {
+pub fn Barrier.check_same_result(self, round: Round, member: Member, result: [Finite]) {
   if @open_result(round, member) is some(left) and not left.holds(result) {
     fail Refusal.other_result(round)
   }
@@ -206,7 +205,7 @@ pub fn Barrier.close(self, round: Round, pairs: [Pair]) {
     for index in 0..records.block_count(@size) {
       if io.exists(@verdict_path(round)) { fail Overtaken {} }
       rows = kept.map(member => @result_block(round, member, index))
-      add(numbers.encode(numbers.mean_of_rows(rows)))
+      add(numbers.mean_of_rows(rows))
     }
   }) catch e {
     match e {
@@ -219,7 +218,7 @@ pub fn Barrier.close(self, round: Round, pairs: [Pair]) {
 }
 
 // A result is opened for each block, as there may be more members than file descriptors.
-fn Barrier.result_block(self, round: Round, member: Member, index: Size) -> List<F64> {
+fn Barrier.result_block(self, round: Round, member: Member, index: Size) -> List<Finite> {
   record = @open_result(round, member) else fail io.error(@result_path(round, member), :missing)
   record.block(index)
 }

@@ -5,7 +5,7 @@ import ./barrier { Barrier, Plan, Round, Verdict }
 import ./closing { Ensemble }
 import ./meeting { Outcome }
 import ./members { Member, Pair }
-import ./numbers
+import ./numbers { Finite }
 import ./records
 
 // Apart from the state that it hands out, the only files that the program writes are new records.
@@ -83,7 +83,7 @@ OutputInside is Shown {
   fn text(self) -> LogLine { "--out can't be inside the barrier's folder" }
 }
 
-fn read_numbers(file: Path?) -> List<u8> { numbers.parse(io.reader_or_stdin(file).read_all()) }
+fn read_numbers(file: Path?) -> List<Finite> { numbers.parse(io.reader_or_stdin(file).read_all()) }
 
 // Opens a barrier for a command that writes to `out`, which mustn't replace one of its records.
 fn open_beside(folder: Path, out: Path) -> Barrier {

@@ -2,6 +2,7 @@
 import ./barrier { Barrier, Refusal, Round, Verdict }
 import ./closing
 import ./members { Member }
+import ./numbers { Finite }
 
 const poll_interval = 500ms
 
@@ -25,7 +26,7 @@ pub fn arrive(
   place: Barrier,
   member: Member,
   round: Round,
-  stored: [u8],
+  values: [Finite],
   timeout: Duration,
 ) -> Outcome {
   // Whether or not it counted, the member hears of its own round, and is sent on to a later one.
@@ -34,12 +35,12 @@ pub fn arrive(
   }
 
   place.check_member(member)
-  place.check_size(stored)
+  place.check_size(values)
   verdict = if place.verdict(round) is some(earlier) {
-    place.check_same_result(round, member, stored)
+    place.check_same_result(round, member, values)
     earlier
   } else {
-    enter(place, member, round, stored)
+    enter(place, member, round, values)
     wait_for_verdict(place, round, timeout)
   }
 
@@ -50,13 +51,13 @@ pub fn arrive(
 }
 
 // The round may close at any moment during this. Its verdict then says whether the result counted.
-fn enter(place: Barrier, member: Member, round: Round, stored: [u8]) {
+fn enter(place: Barrier, member: Member, round: Round, values: [Finite]) {
   // A member that was left behind can only have stale numbers until it has been restarted.
   if place.verdict_before(round) is some(previous) and not previous.keeps(member) {
     if not place.was_restarted(round, member) { fail Refusal.not_restarted(round) }
   }
 
-  place.leave(round, member, stored)
+  place.leave(round, member, values)
 }
 
 // Finds the round that a member should work on, when it starts or has lost its place. If the open

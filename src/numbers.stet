@@ -2,6 +2,9 @@
 // their average. This module uses no ports.
 import math
 
+// The only kind of number that can be written to the folder, or read from it.
+pub type Finite = F64 where it.is_finite()
+
 // In the folder, each number is a little-endian IEEE double.
 pub const stored_size = 8
 
@@ -12,37 +15,62 @@ pub NotANumber is Shown {
   fn text(self) -> LogLine { "value {@position} isn't a finite decimal number" }
 }
 
-// Reads finite decimal numbers that are separated by white space, and returns them as stored.
-pub fn parse(text: [u8]) -> List<u8> {
-  var stored = List<u8>()
+// Reads finite decimal numbers that are separated by white space.
+pub fn parse(text: [u8]) -> List<Finite> {
+  var values = List<Finite>()
   for word in text.words() {
-    number = word.to_float() else fail NotANumber { position: stored.size / stored_size + 1 }
-    stored.put_le64(number.bits())
-  }
-
-  stored
-}
-
-pub fn encode(values: [F64]) -> List<u8> {
-  var stored = List<u8>()
-  for value in values { stored.put_le64(value.bits()) }
-  stored
-}
-
-// Returns none unless these bytes are whole, finite numbers.
-pub fn decode(stored: [u8]) -> List<F64>? {
-  var values = List<F64>()
-  for chunk in stored.chunks(stored_size) {
-    value = F64.from_bits(try chunk.le64(0))
-    if not value.is_finite() { return none }
-    values.push(value)
+    values.push(word.to_float() else fail NotANumber { position: values.size + 1 })
   }
 
   values
 }
 
+// Whether these bytes are just these numbers, bit for bit.
+pub spec fn stores(stored: [u8], values: [Finite]) -> Bool {
+  stored.size == values.size * stored_size
+    and every i, value in values { stored.le64(i * stored_size) == value.bits() }
+}
+
+pub fn encode(values: [Finite]) -> List<u8> {
+  claim stores(result, values)
+
+  var stored = List<u8>()
+  for i, value in values {
+    invariant stores(stored, values[..i])
+
+    stored.put_le64(value.bits())
+  }
+
+  stored
+}
+
+// Returns none unless these bytes are whole, finite numbers.
+pub fn decode(stored: [u8]) -> List<Finite>? {
+  claim if result is some(values) { stores(stored, values) }
+  claim every values: List<Finite> {
+    if stores(stored, values) { result is not none }
+  }
+
+  if stored.size % stored_size != 0 { return none }
+  var values = List<Finite>()
+  for i in 0..stored.size / stored_size {
+    invariant stores(stored[..i * stored_size], values)
+
+    values.push(try Finite.of(F64.from_bits(try stored.le64(i * stored_size))))
+  }
+
+  values
+}
+
+// Whatever numbers are written can be read back, and are the same.
+pub proof fn reads_back(values: [Finite]) {
+  claim decode(encode(values)) is some(again)
+    and again.size == values.size
+    and every i, value in values { again[i].bits() == value.bits() }
+}
+
 // Writes a number on each line, with just enough digits to read back exactly.
-pub fn format(values: [F64]) -> Text {
+pub fn format(values: [Finite]) -> Text {
   var text = ""
   for value in values {
     // Interpolation would drop the sign of a negative zero.
@@ -53,8 +81,9 @@ pub fn format(values: [F64]) -> Text {
 }
 
 // Averages finite values. The sum is exact, so opposite nudges cancel however large they are, and
-// the order of the values doesn't matter.
-fn mean(values: [F64]) -> F64 {
+// the order of the values doesn't matter. That the result is finite isn't proved, but its type
+// checks that on every call, before a round can close with it.
+fn mean(values: [Finite]) -> Finite {
   require not values.is_empty()
 
   count = F64(values.size)
@@ -77,7 +106,7 @@ fn mean(values: [F64]) -> F64 {
 }
 
 // Averages the rows, position by position.
-pub fn mean_of_rows(rows: [List<F64>]) -> List<F64> {
+pub fn mean_of_rows(rows: [List<Finite>]) -> List<Finite> {
   require not rows.is_empty()
   require every row in rows { row.size == rows[0].size }
 

@@ -1,12 +1,15 @@
 import big
 import random
 
-type Finite = F64 where it.is_finite()
 type Values = List<Finite> where it.size > 0
 
-expect decode(parse(" 1\t-2.5e3\r\n+.5\n")) == [1.0, -2500.0, 0.5]
+expect decode(encode(parse(" 1\t-2.5e3\r\n+.5\n"))) == [1.0, -2500.0, 0.5]
 expect decode([1, 2, 3]) is none
-expect decode(encode([1.0, F64.nan()])) is none
+
+test "stored bytes that aren't a finite number are refused" {
+  bad = each(F64.nan(), F64.infinity(), -F64.infinity())
+  expect decode(concat([encode([1.0]), bad.bits().le_bytes()])) is none
+}
 
 test "a blown-up model's output is refused" {
   word = each("nan", "inf", "-Infinity", "1e999", "1,5", "****")
@@ -14,7 +17,7 @@ test "a blown-up model's output is refused" {
 }
 
 test "printing loses no bit" (values: List<Finite>) {
-  expect parse(format(values)) == encode(values)
+  expect encode(parse(format(values))) == encode(values)
 }
 
 expect format([-0.0, 0.0, 0.1, 1e300]) == "-0\n0\n0.1\n1e+300\n"

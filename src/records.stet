@@ -3,9 +3,10 @@
 import codec
 import io
 import json { Json }
-import ./numbers { stored_size }
+import ./numbers { Finite, stored_size }
 
-// Numbers are read this many at a time, so that memory doesn't grow with the model's size.
+// Numbers are read and written this many at a time, so that memory doesn't grow with the model's
+// size.
 const block_size = 8192
 
 // A file that this program didn't leave that way.
@@ -33,7 +34,7 @@ pub fn Record.damaged(self) -> Damaged { Damaged { name: @file.name } }
 
 pub fn block_count(count: Size) -> Size { count.ceil_div(block_size) }
 
-pub fn Record.block(self, index: Size) -> List<F64> {
+pub fn Record.block(self, index: Size) -> List<Finite> {
   require index < block_count(@count)
 
   first = index * block_size
@@ -43,8 +44,16 @@ pub fn Record.block(self, index: Size) -> List<F64> {
 }
 
 // Whether the record has exactly these numbers.
-pub fn Record.holds(self, stored: [u8]) -> Bool {
-  @count * stored_size == stored.size and @file.read_exact(@start, stored.size) == stored
+pub fn Record.holds(self, values: [Finite]) -> Bool {
+  if values.size != @count { return false }
+  var at = @start
+  for block in values.chunks(block_size) {
+    stored = numbers.encode(block)
+    if @file.read_exact(at, stored.size) != stored { return false }
+    at += stored.size
+  }
+
+  true
 }
 
 // A draft is a record that's being written, or whose writer was killed.
@@ -59,7 +68,7 @@ pub fn publish<T: Json, E>(
   path: Path,
   drafts: Path,
   header: T,
-  fill: fn(fn([u8]) fails io.Error) fails E | io.Error,
+  fill: fn(fn([Finite]) fails io.Error) fails E | io.Error,
 ) -> Bool {
   // It can't replace a file, and it removes nothing but its own draft.
   claim never uses files except [io.stage_with, io.rename_new, io.remove, io.sync_parent, fill]
@@ -68,7 +77,7 @@ pub fn publish<T: Json, E>(
   draft: Path = "{drafts}/draft-{codec.hex(Random.bytes(16))}"
   io.stage_with(path, draft, add => {
     add("{json.encode(header)}\n")
-    fill(add)
+    fill(values => for block in values.chunks(block_size) { add(numbers.encode(block)) })
   })
 
   io.rename_new(draft, path) catch e {

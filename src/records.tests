@@ -4,8 +4,8 @@ data Label is Json { name: Text }
 
 with Fs, Disk, FileInfo, FileControl = FakeDisk.new()
 
-fn publish_values(name: Str, values: [F64]) -> Bool {
-  publish("record", ".", Label { name }, add => add(numbers.encode(values)))
+fn publish_values(name: Str, values: [Finite]) -> Bool {
+  publish("record", ".", Label { name }, add => add(values))
 }
 
 fn opened() -> Record<Label> { open<Label>("record") else panic("it was published") }
@@ -20,17 +20,19 @@ test "the first record stands, and the loser leaves nothing behind" {
 
 test "a record holds just its own numbers" {
   expect publish_values("a", [1.0, 2.0])
-  expect opened().holds(numbers.encode([1.0, 2.0]))
-  expect not opened().holds(numbers.encode([1.0]))
-  expect not opened().holds(numbers.encode([1.0, 3.0]))
+  expect opened().holds([1.0, 2.0])
+  expect not opened().holds([1.0])
+  expect not opened().holds([1.0, 3.0])
 }
 
 test "the blocks make up the whole" {
-  values = List.filled_by(block_size + each(-1, 0, 1), i => F64(i))
+  values: List<Finite> = List.filled_by(block_size + each(-1, 0, 1), i => F64(i))
   expect publish_values("long", values)
-  var joined = List<F64>()
+  var joined = List<Finite>()
   for index in 0..block_count(opened().count) { joined.append(opened().block(index)) }
   expect joined == values
+  expect opened().holds(values)
+  expect not opened().holds(values[..values.size - 1] + [0.5])
 }
 
 test "a file of another shape is damaged" {
