@@ -173,6 +173,10 @@ pub fn Barrier.clock(self, round: Round) -> Moment? {
 
 // Starts a round's deadline, unless it's running already.
 pub fn Barrier.start_clock(self, round: Round) {
+  claim before records.publish<RoundClock>(_, _, header, _) {
+    last Clock.now returned now and header.started == now
+  }
+
   if @clock(round) is not none { return }
   folder = @round_folder(round)
   _ = records.publish("{folder}/clock", folder, RoundClock { started: Clock.now() }, _ => {})

@@ -29,6 +29,24 @@ claim before Barrier.close(place, round, pairs) {
     and chosen == pairs
 }
 
+// Nobody is left behind before the deadline.
+claim before Barrier.close(place, round, pairs) {
+  meeting.is_past_deadline(place, round) or every pair: Pair {
+    if pair <= place.plan.ensemble.pairs { pairs.has(pair) }
+  }
+}
+
+// The results are listed after the time is read, so that nobody who was in time is missed.
+claim before Barrier.close(_, _, _) {
+  after meeting.time_left returned _ { Barrier.arrived called }
+}
+
+// A round's deadline only starts once the round has a result.
+claim before Barrier.start_clock(_, round) {
+  Barrier.leave(round: round) returned _
+    or any Barrier.arrived(_, listed) returned arrived { listed == round and arrived.size > 0 }
+}
+
 // A member that the last round left behind can't leave a result until it has been restarted.
 claim before Barrier.leave(_, round, member, _) {
   last Barrier.verdict_before(_, asked) returned previous

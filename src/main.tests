@@ -154,6 +154,18 @@ test "a clock that's set back doesn't hold the round open" with scenarios {
   })
 }
 
+test "a clock that jumps forward ends the deadline early, but not the need for a quorum"
+    with scenarios {
+  with_barrier(() => {
+    waiters = start_waiters("1+ 1- 2+", 1)
+    wait(1m)
+    move_clock(24h * 365 * 100)
+    wait(1s)
+    expect are_waiting(waiters)
+    expect_ends(waiters + start_waiters("2-", 1), 0, "kept 1\nmembers 1+ 1- 2+ 2-\nnext 2\n")
+  })
+}
+
 test "a member's first numbers stand, and leaving them again is safe" with scenarios {
   with_barrier(() => {
     waiters = start_waiters("1+ 1- 2+ 2- 3+", 1)

@@ -83,9 +83,30 @@ pub fn hand_out(place: Barrier, member: Member, outcome: Outcome, out: Path) {
   }
 }
 
+// Whether a round's deadline had passed when this member last looked at the time, either by the
+// round's clock or by the member's own wait.
+pub spec fn is_past_deadline(place: Barrier, round: Round) -> Bool {
+  deadline = place.plan.deadline_ms
+  (last Barrier.clock(_, asked) returned some(started)
+      and asked == round
+      and last Clock.now returned now
+      and now - started >= deadline)
+    or (last time_left(_, _, waited) returned _ and waited >= deadline)
+}
+
 // Waits in a round that has a result. Arrivals don't wake the waiters, since whoever completes the
 // round comes here and closes it. The regular look is for when that member dies first.
 fn wait_for_verdict(place: Barrier, round: Round, timeout: Duration) -> Verdict {
+  // The closing rule is told that time is up just when it is, no sooner and no later.
+  claim before closing.decide(_, _, is_overdue) { is_overdue == is_past_deadline(place, round) }
+
+  // A member's own wait is time that has really gone by since the deadline began to run.
+  claim before Clock.monotonic() { Barrier.start_clock(round: round) returned _ }
+  claim before time_left(_, _, waited) {
+    last Clock.monotonic returned now
+      and any Clock.monotonic() returned earlier { waited == now - earlier }
+  }
+
   place.start_clock(round)
   began = Clock.monotonic()
   var bell = place.bell(), has_warned = false, closable_since: MonotonicTime? = none
