@@ -203,13 +203,34 @@ type Overtaken {}
 
 // Publishes these pairs and their average as a round's verdict, unless it has one already.
 pub fn Barrier.close(self, round: Round, pairs: [Pair]) {
-  kept = members.of_pairs(pairs)
+  // The verdict that's saved names this round and just these pairs.
+  claim before records.publish<Verdict>(path, _, saved, _) {
+    path == @verdict_path(round) and saved.round == round and saved.pairs == pairs
+  }
+
+  // Its numbers are those pairs' average for this round: each block once, in order, and no others.
+  claim before Barrier.average_block(from, averaged_round, averaged_pairs, index) {
+    identical(from, self)
+      and averaged_round == round
+      and averaged_pairs == pairs
+      and index == Barrier.average_block.calls.size
+  }
+
+  claim before records.write_numbers(values, _) {
+    Barrier.average_block.calls.size == records.write_numbers.calls.size + 1
+      and last Barrier.average_block returned average
+      and identical(values, average[..])
+  }
+
+  claim before io.rename_new(_, _, _) {
+    records.write_numbers.calls.size == records.block_count(@size)
+  }
+
   verdict = Verdict { round, pairs: copy pairs }
   _ = records.publish(@verdict_path(round), @round_folder(round), verdict, add => {
     for index in 0..records.block_count(@size) {
       if io.exists(@verdict_path(round)) { fail Overtaken {} }
-      rows = kept.map(member => @result_block(round, member, index))
-      add(numbers.mean_of_rows(rows))
+      add(@average_block(round, pairs, index))
     }
   }) catch e {
     match e {
@@ -221,8 +242,41 @@ pub fn Barrier.close(self, round: Round, pairs: [Pair]) {
   }
 }
 
+fn Barrier.average_block(self, round: Round, pairs: [Pair], index: Size) -> List<Finite> {
+  // There's a row for each member of these pairs, which is that member's result for this round.
+  claim before numbers.mean_of_rows(rows) {
+    listed = members.of_pairs(pairs)
+    rows.size == listed.size and every i, member in listed {
+      any Barrier.result_block(from, r, m, at) returned row {
+        identical(from, self)
+          and r == round
+          and m == member
+          and at == index
+          and identical(row, rows[i])
+      }
+    }
+  }
+
+  claim if succeeds {
+    last numbers.mean_of_rows returned average and identical(result, average)
+  }
+
+  numbers.mean_of_rows(members.of_pairs(pairs).map(member => @result_block(round, member, index)))
+}
+
 // A result is opened for each block, as there may be more members than file descriptors.
 fn Barrier.result_block(self, round: Round, member: Member, index: Size) -> List<Finite> {
+  // The numbers come from the member's own file, which has to say that it's theirs, for this round.
+  claim before records.open<Label>(path) { path == @result_path(round, member) }
+  claim if succeeds {
+    any Record<Label>.block(record, at) returned values {
+      record.header == Label { round, member }
+        and record.count == @size
+        and at == index
+        and identical(result, values)
+    }
+  }
+
   record = @open_result(round, member) else fail io.error(@result_path(round, member), :missing)
   record.block(index)
 }

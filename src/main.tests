@@ -410,6 +410,27 @@ fn expect_one_story(runs: [(Str, CommandResult)]) {
   }
 }
 
+test "a state of several blocks is averaged from the kept members, position by position"
+    with scenarios {
+  with_machine(() => {
+    size = 8192 + 3
+    write_file("first", numbers_from(0, size))
+    expect run_command(init_run) == CommandResult {}
+    for name in "1+ 1- 2- 3+ 3-".words() {
+      result = numbers_from(weights[name], size)
+      expect run_command(arrival(name, 1, result) + " --timeout 0s").exit_code == 4
+    }
+
+    wait(10m)
+    expect run_command("join run 3+ --out state").exit_code == 0
+    expect read_file("state") == numbers_from((12 + 24 + 192 + 384) / 4, size)
+  })
+}
+
+fn numbers_from(first: Int, size: Size) -> Text {
+  List.filled_by(size, i => "{first + i}\n").join("")
+}
+
 // Brings round 1 to its deadline, with just 3- missing.
 fn with_overdue_round(scene: fn()) {
   with_barrier(() => {

@@ -32,6 +32,7 @@ pub fn minus(pair: Pair) -> Member { Member { pair, nudge: :minus } }
 pub fn of_pairs(pairs: [Pair]) -> List<Member> {
   claim every member: Member { result.has(member) == pairs.has(member.pair) }
   claim result.size == 2 * pairs.size
+  claim every member: Member { result.count_of(member) == pairs.count_of(member.pair) }
 
   var listed = List<Member>()
   for pair in pairs {

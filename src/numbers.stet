@@ -110,5 +110,11 @@ pub fn mean_of_rows(rows: [List<Finite>]) -> List<Finite> {
   require not rows.is_empty()
   require every row in rows { row.size == rows[0].size }
 
+  // Each average is the mean of one number from each row, the one at its own position.
+  claim result.size == rows[0].size
+  claim every position, average in result {
+    identical(average, mean(rows.map(row => row[position])))
+  }
+
   List.filled_by(rows[0].size, position => mean(rows.map(row => row[position])))
 }

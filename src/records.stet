@@ -77,7 +77,7 @@ pub fn publish<T: Json, E>(
   draft: Path = "{drafts}/draft-{codec.hex(Random.bytes(16))}"
   io.stage_with(path, draft, add => {
     add("{json.encode(header)}\n")
-    fill(values => for block in values.chunks(block_size) { add(numbers.encode(block)) })
+    fill(values => write_numbers(values, add))
   })
 
   io.rename_new(draft, path) catch e {
@@ -88,4 +88,8 @@ pub fn publish<T: Json, E>(
   }
 
   true
+}
+
+fn write_numbers(values: [Finite], add: fn([u8]) fails io.Error) {
+  for block in values.chunks(block_size) { add(numbers.encode(block)) }
 }
