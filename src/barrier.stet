@@ -126,12 +126,21 @@ fn Barrier.open_result(self, round: Round, member: Member) -> Record<Label>? {
 }
 
 // Leaves a member's numbers for a round. The first ones stand, and may be left again.
-pub fn Barrier.leave(self, round: Round, member: Member, result: [Finite]) {
+pub fn Barrier.leave(self, round: Round, member: Member, values: [Finite]) {
+  // Just these numbers are saved, under this member's name and in this round.
+  claim before records.publish<Label>(path, _, saved, _) {
+    path == @result_path(round, member) and saved == Label { round, member }
+  }
+
+  claim before records.write_numbers(written, _) {
+    identical(written, values) and not records.write_numbers called
+  }
+
   folder = @round_folder(round)
   io.make_folders(folder)
   label = Label { round, member }
-  if not records.publish(@result_path(round, member), folder, label, add => add(result)) {
-    @check_same_result(round, member, result)
+  if not records.publish(@result_path(round, member), folder, label, add => add(values)) {
+    @check_same_result(round, member, values)
   }
 }
 
@@ -144,6 +153,14 @@ pub fn Barrier.check_same_result(self, round: Round, member: Member, result: [Fi
 
 // Lists the members that have left a result for a round.
 pub fn Barrier.arrived(self, round: Round) -> List<Member> {
+  // They're just the members whose result is in a listing of that round's folder.
+  claim before io.list_names(folder) { folder == @round_folder(round) }
+  claim if succeeds {
+    (result.is_empty() and io.list_names failed io.Error { reason: :missing, .. })
+      or (last io.list_names returned names
+        and every member: Member { result.has(member) == names.has("{member}.result") })
+  }
+
   names = io.list_names(@round_folder(round)) catch io.Error { reason: :missing, .. } { [] }
   names.filter_map(name => Member.read(try name.strip_suffix(".result")))
 }
@@ -154,32 +171,57 @@ fn Barrier.restart_path(self, round: Round, member: Member) -> Path {
 
 // Notes that a member has been given the state that this round starts from.
 pub fn Barrier.note_restart(self, round: Round, member: Member) {
+  claim before records.publish<Label>(path, _, saved, _) {
+    path == @restart_path(round, member) and saved == Label { round, member }
+  }
+
   folder = @round_folder(round)
   io.make_folders(folder)
   _ = records.publish(@restart_path(round, member), folder, Label { round, member }, _ => {})
 }
 
 pub fn Barrier.was_restarted(self, round: Round, member: Member) -> Bool {
+  // It's true just if the note for this member and this round was found.
+  claim if succeeds {
+    any records.open<Label>(path) returned found {
+      path == @restart_path(round, member)
+        and if found is some(note) {
+          result and note.header == Label { round, member }
+        } else {
+          not result
+        }
+    }
+  }
+
   record = records.open<Label>(@restart_path(round, member)) else return false
   if record.header != Label { round, member } { fail record.damaged() }
   true
 }
 
+fn Barrier.clock_path(self, round: Round) -> Path { "{@round_folder(round)}/clock" }
+
 // Returns when a round's deadline began to run, or none if it hasn't.
 pub fn Barrier.clock(self, round: Round) -> Moment? {
-  record = try records.open<RoundClock>("{@round_folder(round)}/clock")
+  claim if succeeds {
+    any records.open<RoundClock>(path) returned found {
+      path == @clock_path(round)
+        and if found is some(saved) { result == saved.header.started } else { result is none }
+    }
+  }
+
+  record = try records.open<RoundClock>(@clock_path(round))
   record.header.started
 }
 
 // Starts a round's deadline, unless it's running already.
 pub fn Barrier.start_clock(self, round: Round) {
-  claim before records.publish<RoundClock>(_, _, header, _) {
-    last Clock.now returned now and header.started == now
+  claim before records.publish<RoundClock>(path, _, header, _) {
+    path == @clock_path(round) and last Clock.now returned now and header.started == now
   }
 
   if @clock(round) is not none { return }
   folder = @round_folder(round)
-  _ = records.publish("{folder}/clock", folder, RoundClock { started: Clock.now() }, _ => {})
+  _ = records.publish(@clock_path(round), folder, RoundClock { started: Clock.now() }, _ => {})
 }
 
 // Calls `work` and returns true, unless another waiter has this turn. The kernel frees the turn of

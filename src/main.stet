@@ -18,6 +18,15 @@ claim never uses files except [
   io.save_or_print,
 ]
 
+// Each kind of record has one writer, which says what it saves and where.
+claim never uses records.publish except [
+  barrier.create,
+  Barrier.leave,
+  Barrier.note_restart,
+  Barrier.start_clock,
+  Barrier.close,
+]
+
 // A round closes only with the pairs that the rule chose, by the barrier's own quorum and from that
 // round's own results.
 claim before Barrier.close(place, round, pairs) {

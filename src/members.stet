@@ -18,6 +18,8 @@ pub Member is FromText {
 
   // Each member has just one spelling, so that no two files can stand for the same one.
   fn read(text: Str) -> Member? {
+    claim every member: Member { (result == member) == (text == member.text()) }
+
     nudge: Nudge = if text.ends_with("+") { :plus } else { :minus }
     digits = try (text.strip_suffix("+") else text.strip_suffix("-"))
     member = Member { pair: try Pair.of(try digits.to_int()), nudge }
