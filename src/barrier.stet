@@ -324,6 +324,12 @@ fn Barrier.result_block(self, round: Round, member: Member, index: Size) -> List
 }
 
 fn Barrier.open_verdict(self, round: Round) -> Record<Verdict>? {
+  claim before records.open<Verdict>(path) { path == @verdict_path(round) }
+
+  // Nobody acts on a verdict that a power cut could take back.
+  claim if succeeds and result is not none { io.sync(@closed_folder()) returned _ }
+  claim before io.sync(_) { records.open<Verdict> returned some(_) }
+
   record = try records.open<Verdict>(@verdict_path(round))
   if record.header.round != round or record.count != @size { fail record.damaged() }
 
@@ -334,7 +340,21 @@ fn Barrier.open_verdict(self, round: Round) -> Record<Verdict>? {
 }
 
 // Returns none while the round is open.
-pub fn Barrier.verdict(self, round: Round) -> Verdict? { (try @open_verdict(round)).header }
+pub fn Barrier.verdict(self, round: Round) -> Verdict? {
+  // It's whatever the round's one record says.
+  claim if succeeds {
+    any records.open<Verdict>(path) returned found {
+      path == @verdict_path(round)
+        and if found is some(record) { result == record.header } else { result is none }
+    }
+  }
+
+  claim if succeeds and result is some(verdict) {
+    verdict.round == round and io.sync(@closed_folder()) returned _
+  }
+
+  (try @open_verdict(round)).header
+}
 
 // Returns a bell that rings when a round closes.
 pub fn Barrier.bell(self) -> Bell { Bell.on(@closed_folder()) }
@@ -357,6 +377,11 @@ pub fn Barrier.verdict_before(self, round: Round) -> Verdict? {
 // Writes the state that a round starts from, as text. That's the average of the round before it.
 // With no `out`, it goes to standard output.
 pub fn Barrier.export_state(self, round: Round, out: Path?) {
+  claim before export<Plan>(_, _) { round == 1 }
+  claim before export<Verdict>(record, _) { record.header.round == round - 1 }
+  claim before records.open<Verdict>(path) { round > 1 and path == @verdict_path(round - 1) }
+  claim if succeeds { io.save_or_print(out: out) returned _ }
+
   if round == 1 { return export(open_start(@top), out) }
   export(@open_verdict(round - 1) else fail Refusal.not_open(round), out)
 }

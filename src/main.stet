@@ -131,6 +131,20 @@ fn member_line(verdict: Verdict) -> Text {
 
 // The state comes first, so that it's there for whoever reads the report.
 fn deliver(place: Barrier, member: Member, outcome: Outcome, out: Path) {
+  claim before Console.print(_) {
+    meeting.hand_out(member: member, outcome: outcome, out: out) returned _
+  }
+
+  claim if succeeds {
+    lines = Console.print.calls.map(call => call.args.t)
+    if outcome.verdict is some(told) {
+      word = if told.pairs.has(member.pair) { "kept" } else { "excluded" }
+      lines == ["{word} {told.round}", member_line(told), "next {outcome.next}"]
+    } else {
+      lines == ["next {outcome.next}"]
+    }
+  }
+
   meeting.hand_out(place, member, outcome, out)
   if outcome.verdict is some(verdict) {
     Console.print("{if verdict.keeps(member) { "kept" } else { "excluded" }} {verdict.round}")
@@ -147,10 +161,20 @@ fn join(folder: Path, member: Member, options: Attend) -> u8 {
   0
 }
 
-fn arrive(folder: Path, member: Member, round: Round, result: Path?, options: Attend) -> u8 {
+fn arrive(folder: Path, member: Member, round: Round, input: Path?, options: Attend) -> u8 {
+  // The member is told the outcome of its own arrival, and its exit code says whether it counted.
+  claim if succeeds {
+    last meeting.arrive(_, who, asked, _, _) returned outcome
+      and who == member
+      and asked == round
+      and deliver(member: member, outcome: outcome) returned _
+      and outcome.verdict is some(told)
+      and result == if told.pairs.has(member.pair) { 0 } else { 3 }
+  }
+
   out = options.out.path()
   place = open_beside(folder, out)
-  outcome = meeting.arrive(place, member, round, read_numbers(result), options.timeout else forever)
+  outcome = meeting.arrive(place, member, round, read_numbers(input), options.timeout else forever)
   deliver(place, member, outcome, out)
   if outcome.verdict is some(verdict) and verdict.keeps(member) { 0 } else { excluded_code }
 }

@@ -34,6 +34,32 @@ pub fn arrive(
     result.verdict is some(told) and told.round == round and result.next > round
   }
 
+  // What it hears is the round's saved verdict, and not its own idea of who arrived.
+  claim if succeeds {
+    last Barrier.verdict(_, asked) returned saved and asked == round and result.verdict == saved
+  }
+
+  // A survivor goes on from that round's average.
+  claim if succeeds and result.verdict is some(told) and told.pairs.has(member.pair) {
+    result.next == round + 1
+  }
+
+  // Its numbers are only ever left in the round that they're for, and not once that was seen to be
+  // closed.
+  claim before Barrier.leave(_, left_in, left_by, left) {
+    left_in == round
+      and left_by == member
+      and identical(left, values)
+      and Barrier.verdict(round: round) returned none
+  }
+
+  // The only members that are turned away for want of a restart are those who were left behind.
+  claim if fails Refusal.not_restarted(_) {
+    last Barrier.verdict_before returned some(previous)
+      and not previous.pairs.has(member.pair)
+      and Barrier.was_restarted(round: round, member: member) returned false
+  }
+
   place.check_member(member)
   place.check_size(values)
   verdict = if place.verdict(round) is some(earlier) {
@@ -63,6 +89,15 @@ fn enter(place: Barrier, member: Member, round: Round, values: [Finite]) {
 // Finds the round that a member should work on, when it starts or has lost its place. If the open
 // round has its result already, that means waiting for the round to close.
 pub fn join(place: Barrier, member: Member, timeout: Duration) -> Outcome {
+  // It hears the saved verdict of the round before the one that it's sent to.
+  claim if succeeds {
+    if result.verdict is some(told) {
+      told.round == result.next - 1 and last Barrier.verdict returned saved and saved == told
+    } else {
+      result.next == 1
+    }
+  }
+
   place.check_member(member)
   var next = place.open_round()
   if place.arrived(next).has(member) {
@@ -75,6 +110,16 @@ pub fn join(place: Barrier, member: Member, timeout: Duration) -> Outcome {
 
 // Gives a member the state to go on from. If it was left behind, that lets it in again.
 pub fn hand_out(place: Barrier, member: Member, outcome: Outcome, out: Path) {
+  claim if succeeds {
+    Barrier.export_state(round: outcome.next, out: out) returned _
+  }
+
+  // Only this member is let in, and if it was left behind, it always is.
+  claim before Barrier.note_restart(_, round, noted) { round == outcome.next and noted == member }
+  claim if succeeds and outcome.verdict is some(told) and not told.pairs.has(member.pair) {
+    Barrier.note_restart returned _
+  }
+
   place.export_state(outcome.next, out)
 
   // This has to come last, or a member whose state was never written could pass off stale numbers.
