@@ -1,5 +1,6 @@
 // These tests run the real main on a simulated machine.
 import json
+import random
 import sim
 import tasks
 import server/scenarios {
@@ -522,5 +523,113 @@ test "a verdict that anyone has seen outlasts a power cut, even if its closer ne
     if step == 150 { expect seen is none }  // So no step was left out.
     power_loss()
     if seen is some(shown) and shown.exit_code == 0 { expect run_command("show run 1") == shown }
+  })
+}
+
+// A plain model of `init_run`'s barrier, written from the rules, for members that don't wait.
+data ClosedRound { names: List<Text>, average: Int }
+
+type Model {
+  closed: List<ClosedRound> = [],
+  arrived: Set<Text> = Set(),
+  locked_out: Set<Text> = Set(),
+  open_for: Duration = 0s,  // Since the open round's first result.
+}
+
+// An exit code, what's printed and the state that's handed out.
+data Answer { exit_code: Int, stdout: Text = "", state: Text? = none }
+
+// These differ for every member and round, so that a stale or a missing result would show.
+fn model_number(name: Str, round: Int) -> Int { weights[name] * (64 + round) }
+
+fn Model.open_round(self) -> Int { @closed.size + 1 }
+
+fn Model.tries_to_close(edit self) -> Bool {
+  var names = List<Text>()
+  for pair in 1..=3 {
+    if @arrived.has("{pair}+") and @arrived.has("{pair}-") { names.append(["{pair}+", "{pair}-"]) }
+  }
+
+  if names.size < if @open_for >= 10m { 4 } else { 6 } { return false }
+  average = names.sum(name => model_number(name, @open_round())) / names.size
+  @locked_out = Set.of(weights.keys().filter(name => not names.has(name)))
+  @closed.push(ClosedRound { names, average })
+  @arrived = Set()
+  @open_for = 0s
+  true
+}
+
+fn Model.report(edit self, name: Str, round: Int, can_write: Bool, if_excluded: Int) -> Answer {
+  if not can_write { return Answer { exit_code: 1 } }
+  if round == 0 {
+    return Answer { exit_code: 0, stdout: "next 1\n", state: "280\n0.5\n" }
+  }
+
+  names = @closed[round - 1].names
+  is_kept = names.has(name)
+  next = if is_kept { round + 1 } else { @open_round() }
+  if not is_kept { _ = @locked_out.swap_remove(name) }
+  word = if is_kept { "kept" } else { "excluded" }
+  Answer {
+    exit_code: if is_kept { 0 } else { if_excluded },
+    stdout: "{word} {round}\nmembers {names.join(" ")}\nnext {next}\n",
+    state: "{@closed[next - 2].average}\n1\n",
+  }
+}
+
+fn Model.arrive(edit self, name: Str, round: Int, can_write: Bool) -> Answer {
+  if round > @open_round() { return Answer { exit_code: 1 } }
+  if round == @open_round() {
+    if @locked_out.has(name) { return Answer { exit_code: 1 } }
+    @arrived.add(name)
+    if not @tries_to_close() { return Answer { exit_code: 4 } }
+  }
+
+  @report(name, round, can_write, 3)
+}
+
+fn Model.join(edit self, name: Str, can_write: Bool) -> Answer {
+  if @arrived.has(name) and not @tries_to_close() { return Answer { exit_code: 4 } }
+  @report(name, @closed.size, can_write, 0)
+}
+
+fn answer_to(command: Str, can_write: Bool) -> Answer {
+  if read_file("state") is not none { remove_file("state") }
+  ran = run_command(
+    "{command} --out {if can_write { "state" } else { "nodir/state" }} --timeout 0s"
+  )
+  Answer { exit_code: ran.exit_code, stdout: ran.stdout, state: read_file("state") }
+}
+
+test "round after round, the commands agree with a plain model" (seed: u64) with scenarios {
+  set_time_limit(120s)
+  with_barrier(() => {
+    var model = Model {}, rng = random.new(seed)
+    for _ in 0..100 {
+      name = weights.keys()[rng.below(6)]
+      can_write = rng.below(4) > 0
+      match rng.below(20) {
+        0 => power_loss()
+        1..=3 => {
+          wait(4m)
+          if not model.arrived.is_empty() { model.open_for += 4m }
+        }
+        4..=6 => {
+          expected = model.join(name, can_write)
+          expect answer_to("join run {name}", can_write) == expected
+        }
+        else => {
+          round = if rng.below(4) > 0 {
+            model.open_round()
+          } else {
+            1 + rng.below(model.open_round() + 1)
+          }
+
+          write_file("result", "{model_number(name, round)} 1")
+          expected = model.arrive(name, round, can_write)
+          expect answer_to("arrive run {name} {round} result", can_write) == expected
+        }
+      }
+    }
   })
 }
