@@ -317,6 +317,30 @@ test "a closer that freezes or dies at any step can't hold up or split the other
   })
 }
 
+test "nor can a round's first member, which starts its clock" with scenarios {
+  with_barrier(() => {
+    command = arrival("3+", 1, "900 900") + " --timeout 0s"
+    step = each(1..=100)
+    dies = each(false, true)
+    (_, seen) = sim.pause_at_file_operation(
+      step,
+      1h,
+      () => run_command(command),
+      caller => {
+        if dies { sim.kill(caller) }
+        leave_and_die("1+ 1- 2+ 2-", "1 1")
+        wait(10m)
+        run_command("join run 1+ --out state1+ --timeout 0s")
+      },
+    )
+
+    if step == 100 { expect seen is none }  // So no step was left out.
+    ran = seen else return
+    expect ran == CommandResult { stdout: "kept 1\nmembers 1+ 1- 2+ 2-\nnext 2\n" }
+    expect run_command("show run 1").stdout == "members 1+ 1- 2+ 2-\n1\n1\n"
+  })
+}
+
 test "a member that gives up waiting still counts" with scenarios {
   with_barrier(() => {
     impatient = start_command(arrival("1+", 1, "5 6") + " --timeout 1m")
@@ -503,6 +527,34 @@ test "a result that's misplaced or cut short is reported, and never averaged" wi
 
     remove_file("run/rounds/1/2+.result")
     expect_one_story(race(["2+", "1+"]))
+  })
+}
+
+test "a verdict that's misplaced, cut short or not finite is reported, and never handed out"
+    with scenarios {
+  with_barrier(() => {
+    for round in 1..=2 { close_with_two_pairs(round, "{round} 0") }
+    own = read_file_bytes("run/closed/2") else panic("it has closed")
+    other = read_file_bytes("run/closed/1") else panic("it has closed")
+    short = copy own[..own.size - 8]
+    write_file("run/closed/2", each(other, short, concat([
+      short,
+      F64.infinity().bits().le_bytes(),
+    ])))
+    expect run_command("join run 3+ --out state") == refused(`"run/closed/2" is damaged`)
+    expect read_file("state") is none
+    expect run_command(arrival("3+", 3, "1 1") + " --timeout 0s").exit_code == 1
+  })
+}
+
+test "a restart that was copied from another member lets nobody in" with scenarios {
+  with_barrier(() => {
+    close_with_two_pairs(1, "1 1")
+    expect run_command("join run 3+ --out state").exit_code == 0
+    note = read_file_bytes("run/rounds/2/3+.restart") else panic("it was noted")
+    write_file("run/rounds/2/3-.restart", note)
+    expect run_command(arrival("3-", 2, "900 900"))
+      == refused(`"run/rounds/2/3-.restart" is damaged`)
   })
 }
 
