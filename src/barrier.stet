@@ -274,13 +274,8 @@ pub fn Barrier.close(self, round: Round, pairs: [Pair]) {
       if io.exists(@verdict_path(round)) { fail Overtaken {} }
       add(@average_block(round, pairs, index))
     }
-  }) catch e {
-    match e {
-      Overtaken(_) => {}
-      records.Damaged(damaged) => fail damaged
-      // The operator may remove a round's folder as soon as it has closed.
-      io.Error(cause) => if cause.reason is not :missing or @verdict(round) is none { fail cause }
-    }
+  }) catch Overtaken(_) {
+    false
   }
 }
 

@@ -1,4 +1,5 @@
 // These tests run the real main on a simulated machine.
+import io
 import json
 import random
 import sim
@@ -476,6 +477,8 @@ fn race(names: [Str]) -> List<(Str, CommandResult)> {
 
 test "closers who race a late result all tell one story" with scenarios {
   with_overdue_round(() => {
+    has_locks = each(true, false)
+    scenarios.main_host().edit_disk(disk => disk.has_flock = has_locks)
     runs = simulate(only: [], () => race(["1+", "3-", "2-", "3+"]))
     expect runs.all(((_, ran)) => ran.exit_code is 0 | 3)
     expect_one_story(runs)
@@ -506,6 +509,7 @@ test "whatever fails, a straggler that was told to restart is let in" with scena
 }
 
 test "whatever fails, a straggler is only let in once it has its state" with scenarios {
+  set_time_limit(120s)
   with_overdue_round(() => {
     expect_one_story(race(["1+"]))
     command = each(arrival("3-", 1, "900 900"), "join run 3- --out state3-")
@@ -515,6 +519,28 @@ test "whatever fails, a straggler is only let in once it has its state" with sce
     if next != refused("this member was left behind, and has to join before round 2") {
       expect next.exit_code == 4 and read_file("state3-") == "45\n1\n"
     }
+  })
+}
+
+test "a closed round's folder can be removed while a slow member is still at work in it"
+    with scenarios {
+  with_overdue_round(() => {
+    (name, command) = each(("3-", weighted_arrival("3-")), ("2+", "join run 2+ --out state2+"))
+    step = each(1..=200)
+    (slow, others) = sim.pause_at_file_operation(
+      step,
+      1h,
+      () => run_command(command),
+      _ => {
+        runs = race(["1+"])
+        io.remove_tree("run/rounds/1")
+        runs
+      },
+    )
+
+    if step == 200 { expect others is none }  // So no step was left out.
+    expect slow.stderr == "" and slow.exit_code is 0 | 3
+    expect_one_story([(name, slow)] + (others else []))
   })
 }
 

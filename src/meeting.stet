@@ -1,4 +1,5 @@
 // What a member does at the barrier: leave its numbers, wait, and close the round if it may.
+import io
 import ./barrier { Barrier, Refusal, Round, Verdict }
 import ./closing
 import ./members { Member }
@@ -66,14 +67,24 @@ pub fn arrive(
     place.check_same_result(round, member, values)
     earlier
   } else {
-    enter(place, member, round, values)
-    wait_for_verdict(place, round, timeout)
+    in_round(place, round, () => {
+      enter(place, member, round, values)
+      wait_for_verdict(place, round, timeout)
+    })
   }
 
   if verdict.keeps(member) { return Outcome { verdict, next: round + 1 } }
 
   // The others may be several rounds ahead by now.
   Outcome { verdict, next: max(place.open_round(), round + 1) }
+}
+
+// Runs work in a round's folder, which the operator may remove as soon as the round has closed.
+fn in_round<E>(place: Barrier, round: Round, work: fn() -> Verdict fails E | io.Error) -> Verdict {
+  work() catch io.Error(cause) {
+    if cause.reason is not :missing { fail cause }
+    place.verdict(round) else fail cause
+  }
 }
 
 // The round may close at any moment during this. Its verdict then says whether the result counted.
@@ -99,12 +110,13 @@ pub fn join(place: Barrier, member: Member, timeout: Duration) -> Outcome {
   }
 
   place.check_member(member)
-  var next = place.open_round()
-  if place.arrived(next).has(member) {
-    _ = wait_for_verdict(place, next, timeout)
-    next = place.open_round()
+  round = place.open_round()
+  if place.arrived(round).has(member) {
+    _ = in_round(place, round, () => wait_for_verdict(place, round, timeout))
   }
 
+  // Even if no result was found, that may be because the round closed and its folder was removed.
+  next = place.open_round()
   Outcome { verdict: place.verdict_before(next), next }
 }
 
@@ -175,7 +187,7 @@ fn wait_for_verdict(place: Barrier, round: Round, timeout: Duration) -> Verdict 
         place.close(round, pairs)
         continue
       }
-    } else if is_overdue and not has_warned {
+    } else if is_overdue and not has_warned and place.verdict(round) is none {
       Log.line("meet: round {round} is past its deadline, with too few complete pairs")
       has_warned = true
     }
