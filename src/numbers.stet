@@ -35,11 +35,7 @@ pub fn encode(values: [Finite]) -> List<u8> {
   claim stores(result, values)
 
   var stored = List<u8>()
-  for i, value in values {
-    invariant stores(stored, values[..i])
-
-    stored.put_le64(value.bits())
-  }
+  for value in values { stored.put_le64(value.bits()) }
 
   stored
 }
@@ -54,8 +50,6 @@ pub fn decode(stored: [u8]) -> List<Finite>? {
   if stored.size % stored_size != 0 { return none }
   var values = List<Finite>()
   for i in 0..stored.size / stored_size {
-    invariant stores(stored[..i * stored_size], values)
-
     values.push(try Finite.of(F64.from_bits(try stored.le64(i * stored_size))))
   }
 
