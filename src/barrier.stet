@@ -136,6 +136,8 @@ pub fn Barrier.leave(self, round: Round, member: Member, values: [Finite]) {
     identical(written, values) and not records.write_numbers called
   }
 
+  claim before io.rename_new(_, _, _) { records.write_numbers returned _ }
+
   folder = @round_folder(round)
   io.make_folders(folder)
   label = Label { round, member }

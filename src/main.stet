@@ -155,6 +155,12 @@ fn deliver(place: Barrier, member: Member, outcome: Outcome, out: Path) {
 }
 
 fn join(folder: Path, member: Member, options: Attend) -> u8 {
+  claim if succeeds {
+    last meeting.join(_, who, _) returned outcome
+      and who == member
+      and deliver(member: member, outcome: outcome) returned _
+  }
+
   out = options.out.path()
   place = open_beside(folder, out)
   deliver(place, member, meeting.join(place, member, options.timeout else forever), out)
