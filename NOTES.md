@@ -27,7 +27,8 @@ SPEC.md is a brief. These are the choices that its owner is likeliest to want ot
 
 ## Other rules that a user would notice
 - A member that a round left behind is refused in the next one until `arrive` or `join` has given it
-  that round's state. The barrier can't tell whether the model then really used that state.
+  that round's state. One that fails to write `--out`, or is killed first, doesn't count. The barrier
+  can't tell whether the model then really used that state.
 - A member that was in time, but whose opposite wasn't, is excluded and restarted like a straggler.
 - A result that lands after the deadline counts if the closer sees it. One that lands while the
   average is being worked out may not.

@@ -168,6 +168,10 @@ fn join(folder: Path, member: Member, options: Attend) -> u8 {
 }
 
 fn arrive(folder: Path, member: Member, round: Round, input: Path?, options: Attend) -> u8 {
+  claim before meeting.arrive(_, _, _, values, _) {
+    last read_numbers(from) returned given and from == input and identical(values, given[..])
+  }
+
   // The member is told the outcome of its own arrival, and its exit code says whether it counted.
   claim if succeeds {
     last meeting.arrive(_, who, asked, _, _) returned outcome
