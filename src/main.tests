@@ -524,6 +524,7 @@ test "whatever fails, a straggler is only let in once it has its state" with sce
 
 test "a closed round's folder can be removed while a slow member is still at work in it"
     with scenarios {
+  set_time_limit(120s)
   with_overdue_round(() => {
     (name, command) = each(("3-", weighted_arrival("3-")), ("2+", "join run 2+ --out state2+"))
     step = each(1..=200)
