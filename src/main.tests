@@ -1,4 +1,5 @@
 // These tests run the real main on a simulated machine.
+import file_details
 import io
 import json
 import random
@@ -61,6 +62,15 @@ test "join needs a barrier, one of its members and an output outside it" with sc
     expect run_command("join run 1+ --out run/start")
       == refused("--out can't be inside the barrier's folder")
     expect run_command("join run 1 --out state").exit_code == 2
+  })
+}
+
+test "an output can't be a link to a verdict that's yet to come" with scenarios {
+  with_barrier(() => {
+    file_details.make_symlink("run/closed/1", "state")
+    expect run_command("join run 1+ --out state")
+      == refused("--out can't be inside the barrier's folder")
+    expect run_command("show run 1") == refused("round 1 hasn't closed")
   })
 }
 
