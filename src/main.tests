@@ -4,6 +4,7 @@ import io
 import json
 import random
 import sim
+import system
 import tasks
 import server/scenarios {
   CommandResult, HostProcess, check_all_or_nothing, check_concurrent, move_clock, power_loss,
@@ -71,6 +72,42 @@ test "an output can't be a link to a verdict that's yet to come" with scenarios 
     expect run_command("join run 1+ --out state")
       == refused("--out can't be inside the barrier's folder")
     expect run_command("show run 1") == refused("round 1 hasn't closed")
+  })
+}
+
+// Every file below a folder, with its contents.
+fn files_in(folder: Path) -> List<(Text, List<u8>)> {
+  top = io.Folder.open_to_read(folder)
+  files = top.walk("", _ => true).filter(entry => entry.stat.kind is :file)
+  files.map(entry => (entry.name, top.read(entry.name)))
+}
+
+test "an output is judged by where it leads, however it's named" with scenarios {
+  with_barrier(() => {
+    close_with_two_pairs(1, "1 1")
+    io.make_folders("work")
+    (target, is_inside) = each(
+      ("run/start", true),
+      ("run/closed/1", true),
+      ("run/closed/2", true),
+      ("run/rounds/1/3+.result", true),
+      ("run/notes", true),
+      ("other", false),
+      ("run.state", false),
+    )
+
+    file_details.make_symlink(".", "here")
+    file_details.make_symlink(system.any_path(target), "link")
+    file_details.make_symlink("link", "chain")
+    out = each(target, "work/../{target}", "here/{target}", "link", "chain", "here/chain")
+    before = files_in("run")
+    ran = run_command(each("join run 1+", "arrive run 1+ 1 result1+") + " --out {out}")
+    expect files_in("run") == before
+    if is_inside {
+      expect ran == refused("--out can't be inside the barrier's folder")
+    } else {
+      expect ran.exit_code == 0 and read_file(target) == "1\n1\n"
+    }
   })
 }
 
