@@ -1,5 +1,6 @@
 // The command line: reads the arguments and the numbers, and prints how things turned out.
 import cli
+import file_details
 import io
 import ./barrier { Barrier, Plan, Round, Verdict }
 import ./closing { Ensemble }
@@ -112,10 +113,12 @@ OutputInside is Shown {
 
 fn read_numbers(file: Path?) -> List<Finite> { numbers.parse(io.reader_or_stdin(file).read_all()) }
 
-// Opens a barrier for a command that writes to `out`, which mustn't replace one of its records.
+// Opens a barrier for a command that writes to `out`, which mustn't replace or pass for a record.
 fn open_beside(folder: Path, out: Path) -> Barrier {
   opened = barrier.open(folder)
-  if io.is_within(out, folder) { fail OutputInside {} }
+
+  // A save follows even a link to a name that doesn't exist yet, and `is_within` doesn't.
+  if io.is_within(file_details.resolve_link(out), folder) { fail OutputInside {} }
   opened
 }
 

@@ -99,14 +99,18 @@ test "an output is judged by where it leads, however it's named" with scenarios 
     file_details.make_symlink(".", "here")
     file_details.make_symlink(system.any_path(target), "link")
     file_details.make_symlink("link", "chain")
-    out = each(target, "work/../{target}", "here/{target}", "link", "chain", "here/chain")
     before = files_in("run")
-    ran = run_command(each("join run 1+", "arrive run 1+ 1 result1+") + " --out {out}")
-    expect files_in("run") == before
-    if is_inside {
-      expect ran == refused("--out can't be inside the barrier's folder")
-    } else {
-      expect ran.exit_code == 0 and read_file(target) == "1\n1\n"
+    for out in [target, "work/../{target}", "here/{target}", "link", "chain", "here/chain"] {
+      for command in ["join run 1+", "arrive run 1+ 1 result1+"] {
+        ran = run_command("{command} --out {out}")
+        expect files_in("run") == before
+        if is_inside {
+          expect ran == refused("--out can't be inside the barrier's folder")
+        } else {
+          expect ran.exit_code == 0 and read_file(target) == "1\n1\n"
+          if target == "other" { write_file(target, "") } else { remove_file(target) }
+        }
+      }
     }
   })
 }
