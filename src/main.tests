@@ -596,6 +596,40 @@ test "a closed round's folder can be removed while a slow member is still at wor
   })
 }
 
+// Leaves the results of pairs 1 and 2 in a round, and lets its deadline pass with nobody waiting.
+fn leave_until_overdue(round: Int, result: Str) {
+  for name in "1+ 1- 2+ 2-".words() {
+    expect run_command(arrival(name, round, result) + " --timeout 0s").exit_code == 4
+  }
+
+  wait(10m)
+}
+
+test "so can one that a straggler is coming back into" with scenarios {
+  set_time_limit(120s)
+  with_barrier(() => {
+    close_with_two_pairs(1, "1 1")
+    expect run_command("join run 3+ --out state3+").exit_code == 0
+    leave_until_overdue(2, "2 2")
+    command = arrival("3+", 2, "900 900")
+    step = each(1..=200)
+    (slow, others) = sim.pause_at_file_operation(
+      step,
+      1h,
+      () => run_command(command),
+      _ => {
+        expect run_command("join run 1+ --out state1+ --timeout 0s").exit_code == 0
+        io.remove_tree("run/rounds/2")
+      },
+    )
+
+    if step == 200 { expect others is none }  // So no step was left out.
+    expect slow
+      == CommandResult { exit_code: 3, stdout: "excluded 2\nmembers 1+ 1- 2+ 2-\nnext 3\n" }
+    expect read_file("state3+") == "2\n2\n"
+  })
+}
+
 test "a result that's misplaced or cut short is reported, and never averaged" with scenarios {
   with_overdue_round(() => {
     own = read_file_bytes("run/rounds/1/2+.result") else panic("it was left")
