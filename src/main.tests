@@ -605,18 +605,21 @@ fn leave_until_overdue(round: Int, result: Str) {
   wait(10m)
 }
 
-test "so can one that a straggler is coming back into" with scenarios {
-  set_time_limit(120s)
+// Round 1 has left pair 3 behind, and 3+ has been restarted. Round 2 closes and is removed at some
+// step of a straggler's command, which has to end as if that had come wholly before or after it.
+fn expect_outlasts_removal(command: Str, step: Int, exit_code: Int, reports: [Text]) {
   with_barrier(() => {
-    close_with_two_pairs(1, "1 1")
-    expect run_command("join run 3+ --out state3+").exit_code == 0
+    leave_until_overdue(1, "1 1")
+    for name in ["1+", "3+"] {
+      expect run_command("join run {name} --out state{name}").exit_code == 0
+    }
+
     leave_until_overdue(2, "2 2")
-    command = arrival("3+", 2, "900 900")
-    step = each(1..=200)
+    write_file("late", "900 900")
     (slow, others) = sim.pause_at_file_operation(
       step,
       1h,
-      () => run_command(command),
+      () => run_command("{command} --out state"),
       _ => {
         expect run_command("join run 1+ --out state1+ --timeout 0s").exit_code == 0
         io.remove_tree("run/rounds/2")
@@ -624,10 +627,31 @@ test "so can one that a straggler is coming back into" with scenarios {
     )
 
     if step == 200 { expect others is none }  // So no step was left out.
-    expect slow
-      == CommandResult { exit_code: 3, stdout: "excluded 2\nmembers 1+ 1- 2+ 2-\nnext 3\n" }
-    expect read_file("state3+") == "2\n2\n"
+    expect slow.stderr == "" and slow.exit_code == exit_code and reports.has(slow.stdout)
+    expect read_file("state") == if slow.stdout.ends_with("next 2\n") { "1\n1\n" } else { "2\n2\n" }
   })
+}
+
+fn exclusion(round: Int, next: Int) -> Text {
+  "excluded {round}\nmembers 1+ 1- 2+ 2-\nnext {next}\n"
+}
+
+test "so can one that a straggler is coming back into" with scenarios {
+  set_time_limit(120s)
+  expect_outlasts_removal("arrive run 3+ 2 late", each(1..=200), 3, [exclusion(2, 3)])
+}
+
+test "or one that a late member is being restarted for" with scenarios {
+  set_time_limit(120s)
+  expect_outlasts_removal("arrive run 3- 1 late", each(1..=200), 3, [
+    exclusion(1, 2),
+    exclusion(1, 3),
+  ])
+}
+
+test "or one that a straggler is joining" with scenarios {
+  set_time_limit(120s)
+  expect_outlasts_removal("join run 3-", each(1..=200), 0, [exclusion(1, 2), exclusion(2, 3)])
 }
 
 test "a result that's misplaced or cut short is reported, and never averaged" with scenarios {
