@@ -70,7 +70,10 @@ pub fn arrive(
     in_round(place, round, () => {
       enter(place, member, round, values)
       wait_for_verdict(place, round, timeout)
-    })
+    }) catch Refusal.not_restarted(_) {
+      // The note of its restart may have been removed along with the round's folder.
+      place.verdict(round) else fail Refusal.not_restarted(round)
+    }
   }
 
   if verdict.keeps(member) { return Outcome { verdict, next: round + 1 } }
@@ -126,17 +129,20 @@ pub fn hand_out(place: Barrier, member: Member, outcome: Outcome, out: Path) {
     Barrier.export_state(round: outcome.next, out: out) returned _
   }
 
-  // Only this member is let in, and if it was left behind, it always is.
+  // Only this member is let in, and if it was left behind, it always is, unless it's too late.
   claim before Barrier.note_restart(_, round, noted) { round == outcome.next and noted == member }
   claim if succeeds and outcome.verdict is some(told) and not told.pairs.has(member.pair) {
-    Barrier.note_restart returned _
+    Barrier.note_restart returned _ or Barrier.verdict(round: outcome.next) returned some(_)
   }
 
   place.export_state(outcome.next, out)
 
   // This has to come last, or a member whose state was never written could pass off stale numbers.
   if outcome.verdict is some(verdict) and not verdict.keeps(member) {
-    place.note_restart(outcome.next, member)
+    place.note_restart(outcome.next, member) catch e {
+      // That round may have closed meanwhile, and its folder been removed.
+      if e.reason is not :missing or place.verdict(outcome.next) is none { fail e }
+    }
   }
 }
 
