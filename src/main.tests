@@ -654,6 +654,21 @@ test "or one that a straggler is joining" with scenarios {
   expect_outlasts_removal("join run 3-", each(1..=200), 0, [exclusion(1, 2), exclusion(2, 3)])
 }
 
+test "a waiter that's left from an earlier run can't close the new run's round" with scenarios {
+  with_barrier(() => {
+    leftover = start_waiters("1+", 1, "900 900")
+    wait(11m)
+    io.remove_tree("run")
+    expect run_command("init run first --pairs 9 --quorum 8 --deadline 1h") == CommandResult {}
+    waiters = start_waiters("1+ 1- 2+ 2-", 1)
+    wait(1m)
+    expect run_command("show run 1") == refused("round 1 hasn't closed")
+    expect are_waiting(waiters)
+    expect_ends(leftover, 1, "")
+    expect leftover[0].stderr().ends_with("meet: the barrier has been removed or replaced\n")
+  })
+}
+
 test "a result that's misplaced or cut short is reported, and never averaged" with scenarios {
   with_overdue_round(() => {
     own = read_file_bytes("run/rounds/1/2+.result") else panic("it was left")
