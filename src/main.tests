@@ -669,6 +669,80 @@ test "a waiter that's left from an earlier run can't close the new run's round" 
   })
 }
 
+// Puts another barrier in the place of `run`, with no pair 3 and with other numbers.
+fn start_again(keeps_old: Bool, arrivals: Str) {
+  if keeps_old { io.rename("run", "old") } else { io.remove_tree("run") }
+  expect run_command("init run other --pairs 2 --quorum 2 --deadline 1h") == CommandResult {}
+  for name in arrivals.words() {
+    expect run_command(arrival(name, 1, "9 9") + " --timeout 0s").exit_code is 0 | 4
+  }
+}
+
+// Replaces the barrier at some step of a command. That has to leave the new one alone, and either
+// stop or give an answer that's wholly the old one's, as in `undisturbed`, or wholly the new one's.
+fn expect_keeps_to_one_barrier(command: Str, steps: Int, undisturbed: Answer) {
+  step = each(1..=steps)
+  keeps_old = each(false, true)
+  arrivals = each("1+ 1- 2+", "1+ 1- 2+ 2-")
+  write_file("result", "7 7")
+  (ran, new_files) = sim.pause_at_file_operation(
+    step,
+    1h,
+    () => run_command(command),
+    _ => {
+      start_again(keeps_old, arrivals)
+      files_in("run")
+    },
+  )
+
+  if step == steps { expect new_files is none }  // So no step was left out.
+  if new_files is some(files) {
+    expect files_in("run") == files
+    if ran == refused("the barrier has been removed or replaced") {
+      expect read_file("state") is none or read_file("state") == undisturbed.state
+      return
+    }
+
+    if ran == run_command(command) { return }
+  }
+
+  expect Answer { exit_code: ran.exit_code, stdout: ran.stdout, state: read_file("state") }
+    == undisturbed
+}
+
+test "a member that's starting keeps to one barrier" with scenarios {
+  set_time_limit(120s)
+  with_barrier(() => {
+    answer = Answer { exit_code: 0, stdout: "next 1\n", state: "280\n0.5\n" }
+    expect_keeps_to_one_barrier("join run 3+ --out state", 60, answer)
+  })
+}
+
+test "so does a round's first member" with scenarios {
+  set_time_limit(120s)
+  with_barrier(() => {
+    command = "arrive run 3+ 1 result --out state --timeout 0s"
+    expect_keeps_to_one_barrier(command, 100, Answer { exit_code: 4 })
+  })
+}
+
+test "so does a straggler that closes the round and is restarted" with scenarios {
+  set_time_limit(120s)
+  with_barrier(() => {
+    leave_until_overdue(1, "1 1")
+    answer = Answer { exit_code: 3, stdout: exclusion(1, 2), state: "1\n1\n" }
+    expect_keeps_to_one_barrier("arrive run 3+ 1 result --out state", 220, answer)
+  })
+}
+
+test "so does status" with scenarios {
+  set_time_limit(120s)
+  with_barrier(() => {
+    answer = Answer { exit_code: 0, stdout: run_command("status run").stdout }
+    expect_keeps_to_one_barrier("status run", 30, answer)
+  })
+}
+
 test "a result that's misplaced or cut short is reported, and never averaged" with scenarios {
   with_overdue_round(() => {
     own = read_file_bytes("run/rounds/1/2+.result") else panic("it was left")
