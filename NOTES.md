@@ -24,6 +24,8 @@ SPEC.md is a brief. These are the choices that its owner is likeliest to want ot
    either side of it, so at most one step from the nearest.
 6. A straggler is told that it was excluded, and gets a shared state for a later round.
 7. A copy that dies or freezes, at any point, can't keep the others from closing the round.
+8. A command keeps to the barrier that it opened. It never changes a later one in the same folder, or
+   answers from it.
 
 ## Other rules that a user would notice
 - A member that a round left behind is refused in the next one until `arrive` or `join` has given it
@@ -38,7 +40,9 @@ SPEC.md is a brief. These are the choices that its owner is likeliest to want ot
   double are refused, so a model that blew up is left behind like any other that's missing.
 - `join` reports on the latest closed round, and exits with 0 even if that one excluded the member.
 - `init` needs an empty or missing folder, and can be repeated with the same plan and state.
-- `--out` can't be inside the barrier's folder.
+- `--out` can't lead into the barrier's folder, even through a link.
+- If a barrier's folder is removed, moved or replaced, the commands that were using it stop with exit
+  code 1. A waiter notices within half a second.
 - The deadline goes by the wall clock, so one that jumps forward, or a machine whose clock is ahead,
   ends it early. If the clock is set back, a member still closes once it has itself waited that long.
 - A closer that dies delays the others by up to half a second. One that freezes delays them by about

@@ -16,7 +16,7 @@ import ./bell { Bell }
 import ./closing { Ensemble }
 import ./members { Member, Pair }
 import ./numbers { Finite }
-import ./records { Record }
+import ./records { Location, Record }
 
 pub type Round = Int where it >= 1
 
@@ -35,8 +35,14 @@ Label is Json { is_saved = true }
 data RoundClock { started: Moment }
 RoundClock is Json { is_saved = true }
 
-// `size` is how many numbers a state or a result has.
-pub type Barrier { top: Path, pub readonly plan: Plan, pub readonly size: Size }
+// `start` is held open to tell this barrier from a later one in the same folder. `size` is how many
+// numbers a state or a result has.
+pub type Barrier {
+  top: Path,
+  start: Record<Plan>,
+  pub readonly plan: Plan,
+  pub readonly size: Size,
+}
 
 pub type Refusal =
   | no_barrier
@@ -67,6 +73,13 @@ pub Refusal is Shown {
   }
 }
 
+// The folder no longer has the barrier that a command began with.
+pub type Replaced {}
+
+pub Replaced is Shown {
+  fn text(self) -> LogLine { "the barrier has been removed or replaced" }
+}
+
 // Creates a barrier. It's safe to repeat with the same arguments, even at the same time.
 pub fn create(top: Path, plan: Plan, state: [Finite]) {
   if state.is_empty() { fail Refusal.no_numbers }
@@ -74,11 +87,11 @@ pub fn create(top: Path, plan: Plan, state: [Finite]) {
 
   // Rounds that are left from another run would pass for this one's. The start is looked for last,
   // since a barrier that was created meanwhile may have rounds already.
-  if not is_unused(top) and not io.exists("{top}/start") { fail Refusal.folder_in_use }
+  if not is_unused(top) and not io.exists(start_file(top).path()) { fail Refusal.folder_in_use }
 
   io.make_folders("{top}/closed")
   io.make_folders("{top}/rounds")
-  if records.publish("{top}/start", "{top}/rounds", plan, add => add(state)) { return }
+  if records.publish(start_file(top), "{top}/rounds", plan, add => add(state)) { return }
 
   start = open_start(top)
   if json.encode(start.header) != json.encode(plan) or not start.holds(state) {
@@ -93,14 +106,41 @@ fn is_unused(top: Path) -> Bool {
   })
 }
 
+fn start_file(top: Path) -> Location { Location { folder: top, name: "start" } }
+
 fn open_start(top: Path) -> Record<Plan> {
-  records.open<Plan>("{top}/start") else fail Refusal.no_barrier
+  records.open<Plan>(start_file(top)) else fail Refusal.no_barrier
 }
 
 pub fn open(top: Path) -> Barrier {
   start = open_start(top)
   io.sync(top)  // Its creator may have been killed before it made the start durable.
-  Barrier { top, plan: start.header, size: start.count }
+  Barrier { top, plan: start.header, size: start.count, start }
+}
+
+// Fails unless the folder still has the barrier that was opened. A command can outlive its run, and
+// the next run's files have the same names. Success vouches for all that was opened so far.
+pub fn Barrier.check_current(self) {
+  if not @start.is_at(start_file(@top)) { fail Replaced {} }
+}
+
+// Like `records.publish`, but never into a later barrier. The check comes once the folders are
+// open, so that it vouches for them.
+fn Barrier.publish<T: Json, E>(
+  self,
+  at: Location,
+  round: Round,
+  header: T,
+  fill: fn(fn([Finite]) fails io.Error) fails E | io.Error,
+) -> Bool {
+  claim before io.Folder.rename_new(_, _, _, _, _) {
+    after io.Folder.open_to_edit returned _ { Barrier.check_current returned _ }
+  }
+
+  records.publish(at, @round_folder(round), header, add => {
+    @check_current()
+    fill(add)
+  })
 }
 
 pub fn Barrier.check_member(self, member: Member) {
@@ -112,15 +152,19 @@ pub fn Barrier.check_size(self, result: [Finite]) {
 }
 
 fn Barrier.closed_folder(self) -> Path { "{@top}/closed" }
-fn Barrier.verdict_path(self, round: Round) -> Path { "{@closed_folder()}/{round}" }
+
+fn Barrier.verdict_file(self, round: Round) -> Location {
+  Location { folder: @closed_folder(), name: "{round}" }
+}
+
 fn Barrier.round_folder(self, round: Round) -> Path { "{@top}/rounds/{round}" }
 
-fn Barrier.result_path(self, round: Round, member: Member) -> Path {
-  "{@round_folder(round)}/{member}.result"
+fn Barrier.result_file(self, round: Round, member: Member) -> Location {
+  Location { folder: @round_folder(round), name: "{member}.result" }
 }
 
 fn Barrier.open_result(self, round: Round, member: Member) -> Record<Label>? {
-  record = try records.open<Label>(@result_path(round, member))
+  record = try records.open<Label>(@result_file(round, member))
   if record.header != Label { round, member } or record.count != @size { fail record.damaged() }
   record
 }
@@ -128,20 +172,19 @@ fn Barrier.open_result(self, round: Round, member: Member) -> Record<Label>? {
 // Leaves a member's numbers for a round. The first ones stand, and may be left again.
 pub fn Barrier.leave(self, round: Round, member: Member, values: [Finite]) {
   // Just these numbers are saved, under this member's name and in this round.
-  claim before records.publish<Label>(path, _, saved, _) {
-    path == @result_path(round, member) and saved == Label { round, member }
+  claim before records.publish<Label>(file, _, saved, _) {
+    file == @result_file(round, member) and saved == Label { round, member }
   }
 
   claim before records.write_numbers(written, _) {
     identical(written, values) and not records.write_numbers called
   }
 
-  claim before io.rename_new(_, _, _) { records.write_numbers returned _ }
+  claim before io.Folder.rename_new(_, _, _, _, _) { records.write_numbers returned _ }
 
-  folder = @round_folder(round)
-  io.make_folders(folder)
+  io.make_folders(@round_folder(round))
   label = Label { round, member }
-  if not records.publish(@result_path(round, member), folder, label, add => add(values)) {
+  if not @publish(@result_file(round, member), round, label, add => add(values)) {
     @check_same_result(round, member, values)
   }
 }
@@ -167,26 +210,25 @@ pub fn Barrier.arrived(self, round: Round) -> List<Member> {
   names.filter_map(name => Member.read(try name.strip_suffix(".result")))
 }
 
-fn Barrier.restart_path(self, round: Round, member: Member) -> Path {
-  "{@round_folder(round)}/{member}.restart"
+fn Barrier.restart_file(self, round: Round, member: Member) -> Location {
+  Location { folder: @round_folder(round), name: "{member}.restart" }
 }
 
 // Notes that a member has been given the state that this round starts from.
 pub fn Barrier.note_restart(self, round: Round, member: Member) {
-  claim before records.publish<Label>(path, _, saved, _) {
-    path == @restart_path(round, member) and saved == Label { round, member }
+  claim before records.publish<Label>(file, _, saved, _) {
+    file == @restart_file(round, member) and saved == Label { round, member }
   }
 
-  folder = @round_folder(round)
-  io.make_folders(folder)
-  _ = records.publish(@restart_path(round, member), folder, Label { round, member }, _ => {})
+  io.make_folders(@round_folder(round))
+  _ = @publish(@restart_file(round, member), round, Label { round, member }, _ => {})
 }
 
 pub fn Barrier.was_restarted(self, round: Round, member: Member) -> Bool {
   // It's true just if the note for this member and this round was found.
   claim if succeeds {
-    any records.open<Label>(path) returned found {
-      path == @restart_path(round, member)
+    any records.open<Label>(file) returned found {
+      file == @restart_file(round, member)
         and if found is some(note) {
           result and note.header == Label { round, member }
         } else {
@@ -195,35 +237,36 @@ pub fn Barrier.was_restarted(self, round: Round, member: Member) -> Bool {
     }
   }
 
-  record = records.open<Label>(@restart_path(round, member)) else return false
+  record = records.open<Label>(@restart_file(round, member)) else return false
   if record.header != Label { round, member } { fail record.damaged() }
   true
 }
 
-fn Barrier.clock_path(self, round: Round) -> Path { "{@round_folder(round)}/clock" }
+fn Barrier.clock_file(self, round: Round) -> Location {
+  Location { folder: @round_folder(round), name: "clock" }
+}
 
 // Returns when a round's deadline began to run, or none if it hasn't.
 pub fn Barrier.clock(self, round: Round) -> Moment? {
   claim if succeeds {
-    any records.open<RoundClock>(path) returned found {
-      path == @clock_path(round)
+    any records.open<RoundClock>(file) returned found {
+      file == @clock_file(round)
         and if found is some(saved) { result == saved.header.started } else { result is none }
     }
   }
 
-  record = try records.open<RoundClock>(@clock_path(round))
+  record = try records.open<RoundClock>(@clock_file(round))
   record.header.started
 }
 
 // Starts a round's deadline, unless it's running already.
 pub fn Barrier.start_clock(self, round: Round) {
-  claim before records.publish<RoundClock>(path, _, header, _) {
-    path == @clock_path(round) and last Clock.now returned now and header.started == now
+  claim before records.publish<RoundClock>(file, _, header, _) {
+    file == @clock_file(round) and last Clock.now returned now and header.started == now
   }
 
   if @clock(round) is not none { return }
-  folder = @round_folder(round)
-  _ = records.publish(@clock_path(round), folder, RoundClock { started: Clock.now() }, _ => {})
+  _ = @publish(@clock_file(round), round, RoundClock { started: Clock.now() }, _ => {})
 }
 
 // Calls `work` and returns true, unless another waiter has this turn. The kernel frees the turn of
@@ -248,8 +291,8 @@ type Overtaken {}
 // Publishes these pairs and their average as a round's verdict, unless it has one already.
 pub fn Barrier.close(self, round: Round, pairs: [Pair]) {
   // The verdict that's saved names this round and just these pairs.
-  claim before records.publish<Verdict>(path, _, saved, _) {
-    path == @verdict_path(round) and saved.round == round and saved.pairs == pairs
+  claim before records.publish<Verdict>(file, _, saved, _) {
+    file == @verdict_file(round) and saved.round == round and saved.pairs == pairs
   }
 
   // Its numbers are those pairs' average for this round: each block once, in order, and no others.
@@ -266,14 +309,14 @@ pub fn Barrier.close(self, round: Round, pairs: [Pair]) {
       and identical(values, average[..])
   }
 
-  claim before io.rename_new(_, _, _) {
+  claim before io.Folder.rename_new(_, _, _, _, _) {
     records.write_numbers.calls.size == records.block_count(@size)
   }
 
   verdict = Verdict { round, pairs: copy pairs }
-  _ = records.publish(@verdict_path(round), @round_folder(round), verdict, add => {
+  _ = @publish(@verdict_file(round), round, verdict, add => {
     for index in 0..records.block_count(@size) {
-      if io.exists(@verdict_path(round)) { fail Overtaken {} }
+      if io.exists(@verdict_file(round).path()) { fail Overtaken {} }
       add(@average_block(round, pairs, index))
     }
   }) catch Overtaken(_) {
@@ -306,7 +349,7 @@ fn Barrier.average_block(self, round: Round, pairs: [Pair], index: Size) -> List
 // A result is opened for each block, as there may be more members than file descriptors.
 fn Barrier.result_block(self, round: Round, member: Member, index: Size) -> List<Finite> {
   // The numbers come from the member's own file, which has to say that it's theirs, for this round.
-  claim before records.open<Label>(path) { path == @result_path(round, member) }
+  claim before records.open<Label>(file) { file == @result_file(round, member) }
   claim if succeeds {
     any Record<Label>.block(record, at) returned values {
       record.header == Label { round, member }
@@ -316,18 +359,21 @@ fn Barrier.result_block(self, round: Round, member: Member, index: Size) -> List
     }
   }
 
-  record = @open_result(round, member) else fail io.error(@result_path(round, member), :missing)
+  record =
+    @open_result(round, member) else fail io.error(@result_file(round, member).path(), :missing)
   record.block(index)
 }
 
 fn Barrier.open_verdict(self, round: Round) -> Record<Verdict>? {
-  claim before records.open<Verdict>(path) { path == @verdict_path(round) }
+  claim before records.open<Verdict>(file) { file == @verdict_file(round) }
 
   // Nobody acts on a verdict that a power cut could take back.
   claim if succeeds and result is not none { io.sync(@closed_folder()) returned _ }
   claim before io.sync(_) { records.open<Verdict> returned some(_) }
 
-  record = try records.open<Verdict>(@verdict_path(round))
+  found = records.open<Verdict>(@verdict_file(round))
+  @check_current()
+  record = try take found
   if record.header.round != round or record.count != @size { fail record.damaged() }
 
   // A verdict can be seen just before it's durable. If anyone acted on it then, a power cut could
@@ -340,8 +386,8 @@ fn Barrier.open_verdict(self, round: Round) -> Record<Verdict>? {
 pub fn Barrier.verdict(self, round: Round) -> Verdict? {
   // It's whatever the round's one record says.
   claim if succeeds {
-    any records.open<Verdict>(path) returned found {
-      path == @verdict_path(round)
+    any records.open<Verdict>(file) returned found {
+      file == @verdict_file(round)
         and if found is some(record) { result == record.header } else { result is none }
     }
   }
@@ -376,10 +422,11 @@ pub fn Barrier.verdict_before(self, round: Round) -> Verdict? {
 pub fn Barrier.export_state(self, round: Round, out: Path?) {
   claim before export<Plan>(_, _) { round == 1 }
   claim before export<Verdict>(record, _) { record.header.round == round - 1 }
-  claim before records.open<Verdict>(path) { round > 1 and path == @verdict_path(round - 1) }
+  claim before records.open<Verdict>(file) { round > 1 and file == @verdict_file(round - 1) }
   claim if succeeds { io.save_or_print(out: out) returned _ }
 
-  if round == 1 { return export(open_start(@top), out) }
+  @check_current()
+  if round == 1 { return export(@start, out) }
   export(@open_verdict(round - 1) else fail Refusal.not_open(round), out)
 }
 

@@ -28,6 +28,9 @@ claim never uses records.publish except [
   Barrier.close,
 ]
 
+// Once a barrier is open, every record is checked to be going into that same barrier.
+claim never uses records.publish except [barrier.create, Barrier.publish]
+
 // A round closes only with the pairs that the rule chose, by the barrier's own quorum and from that
 // round's own results.
 claim before Barrier.close(place, round, pairs) {
@@ -197,11 +200,11 @@ fn status(folder: Path) -> u8 {
   round = place.open_round()
   ensemble = place.plan.ensemble
   arrived = Set.of(place.arrived(round))
+  clock = place.clock(round)
+  place.check_current()
   Console.print("round {round}")
   Console.print("quorum {ensemble.quorum} of {ensemble.pairs}")
-  if place.clock(round) is some(started) {
-    Console.print("deadline {started + place.plan.deadline_ms}")
-  }
+  if clock is some(started) { Console.print("deadline {started + place.plan.deadline_ms}") }
 
   for pair in 1..=ensemble.pairs {
     for member in members.of_pairs([pair]) {

@@ -343,7 +343,7 @@ test "a closer that freezes or dies at any step can't hold up or split the other
     leave_and_die("1+ 1- 2+ 2- 3+", "1 1")
     wait(10m)
     command = arrival("3-", 1, "7 13")
-    step = each(1..=200)
+    step = each(1..=260)
     dies = each(false, true)
     (woken, seen) = sim.pause_at_file_operation(
       step,
@@ -357,7 +357,7 @@ test "a closer that freezes or dies at any step can't hold up or split the other
       },
     )
 
-    if step == 200 { expect seen is none }  // So no step was left out.
+    if step == 260 { expect seen is none }  // So no step was left out.
     report = seen else return
     counted = report == "kept 1\nmembers 1+ 1- 2+ 2- 3+ 3-\nnext 2\n"
     expect counted or report == "kept 1\nmembers 1+ 1- 2+ 2-\nnext 2\n"
@@ -415,14 +415,17 @@ test "a member that doesn't wait at all still gets past a frozen closer" with sc
   with_barrier(() => {
     leave_and_die("1+ 1- 2+ 2-", "1 1")
     wait(10m)
-    _ = sim.pause_at_file_operation(
-      each(1..=120),
+    step = each(1..=200)
+    (_, seen) = sim.pause_at_file_operation(
+      step,
       1h,
       () => run_command("join run 1- --out state1-"),
       _ => {
         expect run_command("join run 1+ --out state1+ --timeout 0s").exit_code == 0
       },
     )
+
+    if step == 200 { expect seen is none }  // So no step was left out.
   })
 }
 
@@ -578,7 +581,7 @@ test "a closed round's folder can be removed while a slow member is still at wor
   set_time_limit(120s)
   with_overdue_round(() => {
     (name, command) = each(("3-", weighted_arrival("3-")), ("2+", "join run 2+ --out state2+"))
-    step = each(1..=200)
+    step = each(1..=260)
     (slow, others) = sim.pause_at_file_operation(
       step,
       1h,
@@ -590,7 +593,7 @@ test "a closed round's folder can be removed while a slow member is still at wor
       },
     )
 
-    if step == 200 { expect others is none }  // So no step was left out.
+    if step == 260 { expect others is none }  // So no step was left out.
     expect slow.stderr == "" and slow.exit_code is 0 | 3
     expect_one_story([(name, slow)] + (others else []))
   })
@@ -626,7 +629,7 @@ fn expect_outlasts_removal(command: Str, step: Int, exit_code: Int, reports: [Te
       },
     )
 
-    if step == 200 { expect others is none }  // So no step was left out.
+    if step == 260 { expect others is none }  // So no step was left out.
     expect slow.stderr == "" and slow.exit_code == exit_code and reports.has(slow.stdout)
     expect read_file("state") == if slow.stdout.ends_with("next 2\n") { "1\n1\n" } else { "2\n2\n" }
   })
@@ -638,12 +641,12 @@ fn exclusion(round: Int, next: Int) -> Text {
 
 test "so can one that a straggler is coming back into" with scenarios {
   set_time_limit(120s)
-  expect_outlasts_removal("arrive run 3+ 2 late", each(1..=200), 3, [exclusion(2, 3)])
+  expect_outlasts_removal("arrive run 3+ 2 late", each(1..=260), 3, [exclusion(2, 3)])
 }
 
 test "or one that a late member is being restarted for" with scenarios {
   set_time_limit(120s)
-  expect_outlasts_removal("arrive run 3- 1 late", each(1..=200), 3, [
+  expect_outlasts_removal("arrive run 3- 1 late", each(1..=260), 3, [
     exclusion(1, 2),
     exclusion(1, 3),
   ])
@@ -651,7 +654,7 @@ test "or one that a late member is being restarted for" with scenarios {
 
 test "or one that a straggler is joining" with scenarios {
   set_time_limit(120s)
-  expect_outlasts_removal("join run 3-", each(1..=200), 0, [exclusion(1, 2), exclusion(2, 3)])
+  expect_outlasts_removal("join run 3-", each(1..=260), 0, [exclusion(1, 2), exclusion(2, 3)])
 }
 
 test "a waiter that's left from an earlier run can't close the new run's round" with scenarios {
@@ -786,7 +789,7 @@ test "a restart that was copied from another member lets nobody in" with scenari
 test "a verdict that anyone has seen outlasts a power cut, even if its closer never synced"
     with scenarios {
   with_overdue_round(() => {
-    step = each(1..=150)
+    step = each(1..=200)
     (_, seen) = sim.pause_at_file_operation(
       step,
       1h,
@@ -797,7 +800,7 @@ test "a verdict that anyone has seen outlasts a power cut, even if its closer ne
       },
     )
 
-    if step == 150 { expect seen is none }  // So no step was left out.
+    if step == 200 { expect seen is none }  // So no step was left out.
     power_loss()
     if seen is some(shown) and shown.exit_code == 0 { expect run_command("show run 1") == shown }
   })

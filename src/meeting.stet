@@ -139,7 +139,7 @@ pub fn hand_out(place: Barrier, member: Member, outcome: Outcome, out: Path) {
 
   // This has to come last, or a member whose state was never written could pass off stale numbers.
   if outcome.verdict is some(verdict) and not verdict.keeps(member) {
-    place.note_restart(outcome.next, member) catch e {
+    place.note_restart(outcome.next, member) catch io.Error(e) {
       // That round may have closed meanwhile, and its folder been removed.
       if e.reason is not :missing or place.verdict(outcome.next) is none { fail e }
     }

@@ -16,12 +16,17 @@ pub Damaged is Shown {
   fn text(self) -> LogLine { "{@name} is damaged" }
 }
 
+// Where a record is, or is to go.
+pub data Location { folder: Path, name: Text }
+
+pub fn Location.path(self) -> Path { "{@folder}/{@name}" }
+
 // An open record, whose `count` numbers begin at the byte `start`.
 pub type Record<T> { pub readonly header: T, pub readonly count: Size, file: io.File, start: Size }
 
 // Returns none if there's no such file.
-pub fn open<T: Json + Owned>(path: Path) -> Record<T>? {
-  file = io.open(path) catch io.Error { reason: :missing, .. } { return none }
+pub fn open<T: Json + Owned>(at: Location) -> Record<T>? {
+  file = io.open(at.path()) catch io.Error { reason: :missing, .. } { return none }
   line = file.reader().read_until('\n') else fail Damaged { name: file.name }
   header = json.decode_saved<T>(line) catch _ { fail Damaged { name: file.name } }
   start = line.size + 1
@@ -31,6 +36,11 @@ pub fn open<T: Json + Owned>(path: Path) -> Record<T>? {
 }
 
 pub fn Record.damaged(self) -> Damaged { Damaged { name: @file.name } }
+
+// Whether a name still leads to this very record. No other file can pass for one that's open.
+pub fn Record.is_at(self, at: Location) -> Bool {
+  io.stat(at.path()) is some(there) and there.is_same_file(@file.stat())
+}
 
 pub fn block_count(count: Size) -> Size { count.ceil_div(block_size) }
 
@@ -64,26 +74,38 @@ pub fn is_draft(name: Str) -> Bool { name.starts_with("draft-") }
 //
 // The kernel settles the race, by a rename that won't replace a file. `io.save_new` would make the
 // callers take turns, and then a frozen one would hold up the rest.
+//
+// Both folders are opened before `fill` runs, so the record can't land in one that's put in their
+// place later.
 pub fn publish<T: Json, E>(
-  path: Path,
+  at: Location,
   drafts: Path,
   header: T,
   fill: fn(fn([Finite]) fails io.Error) fails E | io.Error,
 ) -> Bool {
   // It can't replace a file, and it removes nothing but its own draft.
-  claim never uses files except [io.stage_with, io.rename_new, io.remove, io.sync_parent, fill]
-  claim before io.remove(removed, _) { io.stage_with(at: removed) returned _ }
+  claim never uses files except [
+    io.Folder.open_to_edit,
+    io.Folder.stage_with,
+    io.Folder.rename_new,
+    io.Folder.remove,
+    io.Folder.sync,
+    fill,
+  ]
+  claim before io.Folder.remove(_, removed, _) { io.Folder.stage_with(at: removed) returned _ }
 
-  draft: Path = "{drafts}/draft-{codec.hex(Random.bytes(16))}"
-  io.stage_with(path, draft, add => {
+  target = io.Folder.open_to_edit(at.folder)
+  source = io.Folder.open_to_edit(drafts)
+  draft = "draft-{codec.hex(Random.bytes(16))}"
+  target.stage_with(at.name, draft, drafts: source, fill: add => {
     add("{json.encode(header)}\n")
     fill(values => write_numbers(values, add))
   })
 
-  io.rename_new(draft, path) catch e {
-    io.remove(draft, durable: false)
+  source.rename_new(draft, at.name, into: target) catch e {
+    source.remove(draft, durable: false)
     if e.reason is not :exists { fail e }
-    io.sync_parent(path)  // The winner may not have got that far.
+    target.sync()  // The winner may not have got that far.
     return false
   }
 

@@ -4,14 +4,16 @@ data Label is Json { name: Text }
 
 with Fs, Disk, FileInfo, FileControl = FakeDisk.new()
 
+const location = Location { folder: ".", name: "record" }
+
 fn publish_values(name: Str, values: [Finite]) -> Bool {
-  publish("record", ".", Label { name }, add => add(values))
+  publish(location, ".", Label { name }, add => add(values))
 }
 
-fn opened() -> Record<Label> { open<Label>("record") else panic("it was published") }
+fn opened() -> Record<Label> { open<Label>(location) else panic("it was published") }
 
 test "the first record stands, and the loser leaves nothing behind" {
-  expect open<Label>("record") is none
+  expect open<Label>(location) is none
   expect publish_values("first", [1.0, 2.0])
   expect not publish_values("second", [3.0])
   expect opened().header.name == "first" and opened().block(0) == [1.0, 2.0]
@@ -37,5 +39,5 @@ test "the blocks make up the whole" {
 
 test "a file of another shape is damaged" {
   io.save("record", each("", "1 2\n", `{"name":"a"}`, `{"name":"a"}` + "\nabc"))
-  expect open<Label>("record") fails Damaged { name: "record" }
+  expect open<Label>(location) fails Damaged { name: "./record" }
 }

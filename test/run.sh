@@ -39,6 +39,17 @@ expect_exit 0 "$PROGRAM" join run 1+ --out state
 "$PROGRAM" show run 1 | cat > out
 printf 'members 1+ 1-\n285\n1\n' | diff - out
 
+# A waiter stops if its barrier is replaced, even by one that's just like it.
+"$PROGRAM" arrive run 1+ 2 first --out state --timeout 1m 2> leftover &
+waiter=$!
+for _ in $(seq 600); do [ -e run/rounds/2/clock ] || sleep 0.1; done
+kill -STOP $waiter
+rm -r run
+"$PROGRAM" init run first --pairs 2 --quorum 1 --deadline 1s || { kill -KILL $waiter; exit 1; }
+kill -CONT $waiter
+expect_exit 1 wait $waiter
+expect_text leftover 'removed or replaced'
+
 expect_exit 1 "$PROGRAM" join missing 1+ --out state
 expect_text err 'no barrier'
 
