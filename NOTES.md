@@ -11,6 +11,16 @@ SPEC.md is a brief. These are the choices that its owner is likeliest to want ot
   gives a straggler time to catch up. So a copy that's gone for good makes every round last that long.
 - **What if too few pairs are complete at the deadline?** The round stays open, and closes as soon
   as there are enough.
+- **Should a straggler prove that it used its restart state?** It needn't. Once it has been given
+  the state, even its old numbers count in the new round. A token to hand back wouldn't prove it
+  either, and refusing repeated numbers would refuse a model that's at rest.
+- **Should files have checksums?** They don't, so a flipped bit in a result is averaged, and one in a
+  verdict is handed out. Input that's cut off inside its last number counts too, as 2.5 for 2.5e-07.
+  Requiring a final newline would catch that.
+- **May old verdicts be removed?** No, so closed/ grows by one state each round. If closed/1 is
+  removed, a late pair can close round 1 again, with another average.
+- **May a sound result be withdrawn?** Not safely. If it's removed and left again while the round is
+  closing, the average can have some numbers from each version.
 
 ## Rules that must always hold
 1. Every survivor of a round sees the same member list and the same average, whoever closed it and
