@@ -137,6 +137,16 @@ test "init refuses a bad plan, a bad state and a folder that's in use" with scen
   })
 }
 
+test "init leaves alone a folder that has someone else's start" with scenarios {
+  with_barrier(() => {
+    write_file("mine/start", "hello\n")
+    expect run_command("init mine - --pairs 1 --quorum 1 --deadline 1s", input: "0\n")
+      == refused(`"mine/start" is damaged`)
+    expect io.list_names("mine") == ["start"]
+    expect run_command("join run 1+ --out mine/closed --timeout 0s").exit_code == 0
+  })
+}
+
 test "of two inits at once, one decides" with scenarios {
   with_machine(() => check_concurrent(init_run, init_run.replace("first", each("first", "other"))))
 }
