@@ -147,6 +147,34 @@ test "init leaves alone a folder that has someone else's start" with scenarios {
   })
 }
 
+fn names_below(folder: Path) -> List<Text> {
+  io.Folder.open_to_read(folder).walk("", _ => true).map(entry => entry.name)
+}
+
+test "whatever a folder holds, an init that refuses it leaves it as it was" with scenarios {
+  with_barrier(() => {
+    start = read_file_bytes("run/start") else panic("it was created")
+    io.make_folders("mine")
+    match each("nothing", "text", "empty", "folder", "dead link", "another plan") {
+      "text" => write_file("mine/start", "hello\n")
+      "empty" => write_file("mine/start", "")
+      "folder" => io.make_folders("mine/start")
+      "dead link" => file_details.make_symlink("nowhere", "mine/start")
+      "another plan" => write_file("mine/start", start)
+      else => write_file("mine/notes", "")
+    }
+
+    if each<Text?>(none, "closed", "rounds", "closed/1", "rounds/1/clock") is some(name) {
+      write_file("mine/{name}", "mine")
+    }
+
+    before = (names_below("mine"), files_in("mine"))
+    ran = run_command("init mine first --pairs 1 --quorum 1 --deadline 1s")
+    expect ran.exit_code == 1 and ran.stdout == ""
+    expect (names_below("mine"), files_in("mine")) == before
+  })
+}
+
 test "of two inits at once, one decides" with scenarios {
   with_machine(() => check_concurrent(init_run, init_run.replace("first", each("first", "other"))))
 }
