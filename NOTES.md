@@ -49,7 +49,8 @@ SPEC.md is a brief. These are the choices that its owner is likeliest to want ot
 - A result has as many numbers as the starting state. NaN, infinities and numbers too large for a
   double are refused, so a model that blew up is left behind like any other that's missing.
 - `join` reports on the latest closed round, and exits with 0 even if that one excluded the member.
-- `init` needs an empty or missing folder, and can be repeated with the same plan and state.
+- `init` needs an empty or missing folder, and can be repeated with the same plan and state. It
+  leaves any other folder as it was.
 - `--out` can't lead into the barrier's folder, even through a link.
 - If a barrier's folder is removed, moved or replaced, the commands that were using it stop with exit
   code 1. A waiter notices within half a second.

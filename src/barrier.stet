@@ -87,12 +87,19 @@ pub fn create(top: Path, plan: Plan, state: [Finite]) {
 
   // Rounds that are left from another run would pass for this one's. The start is looked for last,
   // since a barrier that was created meanwhile may have rounds already.
-  if not is_unused(top) and not io.exists(start_file(top).path()) { fail Refusal.folder_in_use }
+  if not is_unused(top) {
+    if not io.exists(start_file(top).path()) { fail Refusal.folder_in_use }
+    check_same_start(top, plan, state)
+  }
 
   io.make_folders("{top}/closed")
   io.make_folders("{top}/rounds")
-  if records.publish(start_file(top), "{top}/rounds", plan, add => add(state)) { return }
+  if not records.publish(start_file(top), "{top}/rounds", plan, add => add(state)) {
+    check_same_start(top, plan, state)
+  }
+}
 
+fn check_same_start(top: Path, plan: Plan, state: [Finite]) {
   start = open_start(top)
   if json.encode(start.header) != json.encode(plan) or not start.holds(state) {
     fail Refusal.other_barrier
