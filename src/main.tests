@@ -577,6 +577,29 @@ test "closers who race a late result all tell one story" with scenarios {
   })
 }
 
+fn use_disk(has_links: Bool, has_new_renames: Bool) {
+  scenarios.main_host().edit_disk(disk => {
+    disk.supports_links = has_links
+    disk.supports_new_renames = has_new_renames
+  })
+}
+
+fn needs_links(ran: CommandResult) -> Bool {
+  ran.exit_code == 1 and ran.stdout == "" and ran.stderr.contains("a barrier needs hard links")
+}
+
+test "a disk with neither hard links nor a rename that won't replace is refused" with scenarios {
+  with_overdue_round(() => {
+    use_disk(false, false)
+    before = files_in("run")
+    expect needs_links(run_command(each(weighted_arrival("1+"), "join run 1+ --out state1+")))
+    expect files_in("run") == before and read_file("state1+") is none
+
+    expect needs_links(run_command(init_run.replace("run", "new")))
+    expect files_in("new").is_empty()
+  })
+}
+
 test "whatever fails, nobody was told a story that doesn't last" with scenarios {
   set_time_limit(120s)
   with_overdue_round(() => {
