@@ -600,6 +600,37 @@ test "a disk with neither hard links nor a rename that won't replace is refused"
   })
 }
 
+test "two closers tell one story on a disk with hard links, and are refused on any other"
+    with scenarios {
+  set_time_limit(120s)
+  with_overdue_round(() => {
+    (has_links, has_new_renames) = each((true, false), (false, false), (false, true))
+    use_disk(has_links, has_new_renames)
+    (held, other) = (weighted_arrival("1+"), weighted_arrival("3-") + " --timeout 0s")
+    step = each(1..=200)
+    (first, meanwhile) =
+      sim.pause_at_file_operation(step, 1h, () => run_command(held), _ => run_command(other))
+
+    if step == 200 { expect meanwhile is none }  // So no step was left out.
+    second = meanwhile else run_command(other)
+    if has_links {
+      expect first.exit_code == 0 and second.exit_code is 0 | 3
+      expect_one_story([("1+", first), ("3-", second)])
+    } else {
+      expect needs_links(first) and needs_links(second) and files_in("run/closed").is_empty()
+    }
+  })
+}
+
+test "a disk that has hard links but no such rename, like NFS, makes a barrier" with scenarios {
+  with_machine(() => {
+    use_disk(true, false)
+    for _ in 0..2 { expect run_command(init_run) == CommandResult {} }
+    for round in 1..=2 { close_with_two_pairs(round, "{round} 0") }
+    expect names_below("run").all(name => not name.contains("draft"))
+  })
+}
+
 test "whatever fails, nobody was told a story that doesn't last" with scenarios {
   set_time_limit(120s)
   with_overdue_round(() => {
