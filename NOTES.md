@@ -36,6 +36,7 @@ SPEC.md is a brief. These are the choices that its owner is likeliest to want ot
 7. A copy that dies or freezes, at any point, can't keep the others from closing the round.
 8. A command keeps to the barrier that it opened. It never changes a later one in the same folder, or
    answers from it.
+9. A disk on which a round could close twice is refused.
 
 ## Other rules that a user would notice
 - A member that a round left behind is refused in the next one until `arrive` or `join` has given it
@@ -51,6 +52,9 @@ SPEC.md is a brief. These are the choices that its owner is likeliest to want ot
 - `join` reports on the latest closed round, and exits with 0 even if that one excluded the member.
 - `init` needs an empty or missing folder, and can be repeated with the same plan and state. It
   leaves any other folder as it was.
+- Every disk without hard links is refused, even one with a rename that won't replace a file. An
+  `init` that's refused for this may leave the empty folders `closed` and `rounds`, and can be run
+  again. Commands that save nothing new, such as `show`, still work there.
 - `--out` can't lead into the barrier's folder, even through a link.
 - If a barrier's folder is removed, moved or replaced, the commands that were using it stop with exit
   code 1. A waiter notices within half a second.

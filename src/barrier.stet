@@ -12,6 +12,7 @@
 import io
 import json { Json }
 import time
+import unix { FileControl }
 import ./bell { Bell }
 import ./closing { Ensemble }
 import ./members { Member, Pair }
@@ -140,7 +141,7 @@ fn Barrier.publish<T: Json, E>(
   header: T,
   fill: fn(fn([Finite]) fails io.Error) fails E | io.Error,
 ) -> Bool {
-  claim before io.Folder.rename_new(_, _, _, _, _) {
+  claim before FileControl.link_in(_, _, _, _) {
     after io.Folder.open_to_edit returned _ { Barrier.check_current returned _ }
   }
 
@@ -187,7 +188,7 @@ pub fn Barrier.leave(self, round: Round, member: Member, values: [Finite]) {
     identical(written, values) and not records.write_numbers called
   }
 
-  claim before io.Folder.rename_new(_, _, _, _, _) { records.write_numbers returned _ }
+  claim before FileControl.link_in(_, _, _, _) { records.write_numbers returned _ }
 
   io.make_folders(@round_folder(round))
   label = Label { round, member }
@@ -316,7 +317,7 @@ pub fn Barrier.close(self, round: Round, pairs: [Pair]) {
       and identical(values, average[..])
   }
 
-  claim before io.Folder.rename_new(_, _, _, _, _) {
+  claim before FileControl.link_in(_, _, _, _) {
     records.write_numbers.calls.size == records.block_count(@size)
   }
 

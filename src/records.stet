@@ -3,6 +3,7 @@
 import codec
 import io
 import json { Json }
+import unix { FileControl }
 import ./numbers { Finite, stored_size }
 
 // Numbers are read and written this many at a time, so that memory doesn't grow with the model's
@@ -14,6 +15,15 @@ pub data Damaged { name: Text }
 
 pub Damaged is Shown {
   fn text(self) -> LogLine { "{@name} is damaged" }
+}
+
+// A finished record couldn't be given its name.
+pub data NotLinked { cause: io.Error }
+
+pub NotLinked is Shown {
+  fn text(self) -> LogLine {
+    "a barrier needs hard links, and one couldn't be made: {@cause}"
+  }
 }
 
 // Where a record is, or is to go.
@@ -72,8 +82,9 @@ pub fn is_draft(name: Str) -> Bool { name.starts_with("draft-") }
 // Creates a record with the numbers that `fill` adds, unless the name is taken, and returns whether
 // it did. Of any number of callers just one succeeds, and its record is durable when any returns.
 //
-// The kernel settles the race, by a rename that won't replace a file. `io.save_new` would make the
-// callers take turns, and then a frozen one would hold up the rest.
+// The kernel settles the race, by a hard link, which never replaces a file. `io.rename_new` can
+// replace one on a disk that has no links. `io.save_new` would make the callers take turns, and
+// then a frozen one would hold up the rest.
 //
 // Both folders are opened before `fill` runs, so the record can't land in one that's put in their
 // place later.
@@ -87,7 +98,7 @@ pub fn publish<T: Json, E>(
   claim never uses files except [
     io.Folder.open_to_edit,
     io.Folder.stage_with,
-    io.Folder.rename_new,
+    FileControl.link_in,
     io.Folder.remove,
     io.Folder.sync,
     fill,
@@ -102,14 +113,17 @@ pub fn publish<T: Json, E>(
     fill(values => write_numbers(values, add))
   })
 
-  source.rename_new(draft, at.name, into: target) catch e {
-    source.remove(draft, durable: false)
-    if e.reason is not :exists { fail e }
-    target.sync()  // The winner may not have got that far.
-    return false
+  linked = FileControl.link_in(source.handle, draft, target.handle, at.name)
+  source.remove(draft, durable: false)
+  is_first = match linked {
+    :done => true
+    :failed(:exists) => false
+    :failed(:missing) => fail target.error(at.name, :missing)
+    :failed(reason) => fail NotLinked { cause: target.error(at.name, reason) }
   }
 
-  true
+  target.sync()  // Even a loser does, as the winner may not have got that far.
+  is_first
 }
 
 fn write_numbers(values: [Finite], add: fn([u8]) fails io.Error) {
