@@ -749,6 +749,59 @@ test "or one that a straggler is joining" with scenarios {
   expect_outlasts_removal("join run 3-", each(1..=260), 0, [exclusion(1, 2), exclusion(2, 3)])
 }
 
+fn removed(round: Int) -> CommandResult {
+  refused("round {round} has closed and its verdict has been removed, so a member has to join")
+}
+
+test "a round whose verdict was removed doesn't close again" with scenarios {
+  with_barrier(() => {
+    expect run_command(arrival("3+", 1, "8 8") + " --timeout 0s").exit_code == 4
+    for round in 1..=2 { close_with_two_pairs(round, "2 2") }
+    remove_file("run/closed/1")
+    if each(false, true) { io.remove_tree("run/rounds/1") }
+    write_file("state3-", "mine")
+
+    before = names_below("run")
+    expect run_command(arrival("3-", 1, "32 32") + " --timeout 0s") == removed(1)
+    expect run_command("show run 1") == removed(1)
+    expect names_below("run") == before and read_file("state3-") == "mine"
+
+    expect run_command("join run 3- --out state3-") == CommandResult { stdout: exclusion(2, 3) }
+    expect run_command("show run 3") == refused("round 3 hasn't closed")
+  })
+}
+
+test "a verdict that's left among removed ones still stands" with scenarios {
+  with_barrier(() => {
+    for round in 1..=4 { close_with_two_pairs(round, "{round} 0") }
+    for round in 2..=3 { remove_file("run/closed/{round}") }
+    for round in 1..=3 { io.remove_tree("run/rounds/{round}") }
+    expect run_command(arrival("1+", 3, "32 32") + " --timeout 0s") == removed(3)
+    expect run_command(arrival("3+", 1, "32 32"))
+      == CommandResult { exit_code: 3, stdout: exclusion(1, 5) }
+    expect run_command("join run 1+ --out state").stdout == "kept 4\nmembers 1+ 1- 2+ 2-\nnext 5\n"
+  })
+}
+
+test "a suspended waiter whose verdict was removed is told to join" with scenarios {
+  with_barrier(() => {
+    arriving = start_command(arrival("3+", 1, "8 8"))
+    wait(1s)
+    joining = start_command("join run 3+ --out state")
+    wait(1s)
+    for waiter in [arriving, joining] { waiter.signal(:stop) }
+    for round in 1..=2 { close_with_two_pairs(round, "{round} 0") }
+    remove_file("run/closed/1")
+    if each(false, true) { io.remove_tree("run/rounds/1") }
+
+    for waiter in [arriving, joining] { waiter.signal(:cont) }
+    expect_ends([arriving], 1, "")
+    expect arriving.stderr() == removed(1).stderr and read_file("state3+") is none
+    expect_ends([joining], 0, exclusion(2, 3))
+    expect read_file("state") == "2\n0\n" and io.list_names("run/closed") == ["2"]
+  })
+}
+
 test "a waiter that's left from an earlier run can't close the new run's round" with scenarios {
   with_barrier(() => {
     leftover = start_waiters("1+", 1, "900 900")
