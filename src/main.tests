@@ -802,6 +802,110 @@ test "a suspended waiter whose verdict was removed is told to join" with scenari
   })
 }
 
+// Has pairs 1 and 2 close a round with the numbers "N 0", though another member may be frozen.
+fn close_without_waiting(round: Int) {
+  leave_until_overdue(round, "{round} 0")
+  expect run_command("join run 1+ --out state1+ --timeout 0s").exit_code == 0
+}
+
+test "wherever a closer is frozen, it can't bring back a verdict that was removed" with scenarios {
+  set_time_limit(120s)
+  with_overdue_round(() => {
+    command = weighted_arrival("3-")
+    step = each(1..=240)
+    keeps_results = each(true, false)
+    (slow, shown) = sim.pause_at_file_operation(
+      step,
+      1h,
+      () => run_command(command),
+      _ => {
+        expect run_command(weighted_arrival("1+") + " --timeout 0s").exit_code == 0
+        close_without_waiting(2)
+        first = run_command("show run 1").stdout
+        remove_file("run/closed/1")
+        if not keeps_results { io.remove_tree("run/rounds/1") }
+        first
+      },
+    )
+
+    if step == 240 { expect shown is none }  // So no step was left out.
+    (listed, average) = (shown else return).cut('\n')
+    expect io.list_names("run/closed") == ["2"]
+    if slow == removed(1) {
+      expect read_file("state3-") is none
+    } else {
+      expect slow == CommandResult { stdout: "kept 1\n{listed}\nnext 2\n" }
+      expect listed.ends_with("3-") and read_file("state3-") == average
+    }
+  })
+}
+
+// Rounds 1 and 2 have left pair 3 behind, and 3+ has been restarted. At some step of a command,
+// rounds 3 and 4 close, and some old rounds are cleared out. It has to give one of these answers.
+fn expect_outlasts_clearing(command: Str, steps: Int, cleared: [Int], answers: [Answer]) {
+  with_barrier(() => {
+    for round in 1..=2 { close_without_waiting(round) }
+    expect run_command("join run 3+ --out state3+").exit_code == 0
+    write_file("late", "2 0")
+    step = each(1..=steps)
+    (slow, others) = sim.pause_at_file_operation(
+      step,
+      1h,
+      () => run_command(command),
+      _ => {
+        for round in 3..=4 { close_without_waiting(round) }
+        for round in cleared {
+          remove_file("run/closed/{round}")
+          io.remove_tree("run/rounds/{round}")
+        }
+      },
+    )
+
+    if step == steps { expect others is none }  // So no step was left out.
+    expect slow.stderr.contains("verdict has been removed") == (slow.exit_code == 1)
+    answer = Answer { exit_code: slow.exit_code, stdout: slow.stdout, state: read_file("state") }
+    expect answers.has(answer)
+  })
+}
+
+fn restart(exit_code: Int, round: Int, next: Int) -> Answer {
+  Answer { exit_code, stdout: exclusion(round, next), state: "{next - 1}\n0\n" }
+}
+
+test "join gets the latest state, whenever older verdicts are removed" with scenarios {
+  set_time_limit(120s)
+  answers = [restart(0, 2, 3), restart(0, 4, 5)]
+  expect_outlasts_clearing("join run 3- --out state", 120, [1, 2, 3], answers)
+}
+
+test "so does a straggler whose own verdict stays" with scenarios {
+  set_time_limit(120s)
+  answers = [restart(3, 1, 3), restart(3, 1, 5)]
+  expect_outlasts_clearing("arrive run 3- 1 late --out state", 120, [2, 3], answers)
+}
+
+test "a round doesn't need the verdict before it once it has its own" with scenarios {
+  set_time_limit(120s)
+  answers = [Answer { exit_code: 4 }, restart(3, 3, 5)]
+  expect_outlasts_clearing("arrive run 3+ 3 late --out state --timeout 0s", 160, [1, 2], answers)
+}
+
+test "arrive tells all of a verdict that's being removed, or nothing" with scenarios {
+  set_time_limit(120s)
+  told = Answer { exit_code: 0, stdout: "kept 2\nmembers 1+ 1- 2+ 2-\nnext 3\n", state: "2\n0\n" }
+  answers = [told, Answer { exit_code: 1 }]
+  expect_outlasts_clearing("arrive run 2+ 2 late --out state", 90, [1, 2, 3], answers)
+}
+
+test "so does show" with scenarios {
+  set_time_limit(120s)
+  answers = [
+    Answer { exit_code: 0, stdout: "members 1+ 1- 2+ 2-\n2\n0\n" },
+    Answer { exit_code: 1 },
+  ]
+  expect_outlasts_clearing("show run 2", 50, [1, 2, 3], answers)
+}
+
 test "a waiter that's left from an earlier run can't close the new run's round" with scenarios {
   with_barrier(() => {
     leftover = start_waiters("1+", 1, "900 900")
@@ -956,6 +1060,7 @@ data ClosedRound { names: List<Text>, average: Int }
 
 type Model {
   closed: List<ClosedRound> = [],
+  removed: Set<Int> = Set(),  // The rounds whose verdicts are gone.
   arrived: Set<Text> = Set(),
   locked_out: Set<Text> = Set(),
   open_for: Duration = 0s,  // Since the open round's first result.
@@ -1003,7 +1108,7 @@ fn Model.report(edit self, name: Str, round: Int, can_write: Bool, if_excluded: 
 }
 
 fn Model.arrive(edit self, name: Str, round: Int, can_write: Bool) -> Answer {
-  if round > @open_round() { return Answer { exit_code: 1 } }
+  if round > @open_round() or @removed.has(round) { return Answer { exit_code: 1 } }
   if round == @open_round() {
     if @locked_out.has(name) { return Answer { exit_code: 1 } }
     @arrived.add(name)
@@ -1030,10 +1135,10 @@ test "round after round, the commands agree with a plain model" (seed: u64) with
   set_time_limit(120s)
   with_barrier(() => {
     var model = Model {}, rng = random.new(seed)
-    for _ in 0..100 {
+    for _ in 0..110 {
       name = weights.keys()[rng.below(6)]
       can_write = rng.below(4) > 0
-      match rng.below(20) {
+      match rng.below(22) {
         0 => power_loss()
         1..=3 => {
           wait(4m)
@@ -1042,6 +1147,13 @@ test "round after round, the commands agree with a plain model" (seed: u64) with
         4..=6 => {
           expected = model.join(name, can_write)
           expect answer_to("join run {name}", can_write) == expected
+        }
+        7..=8 => if model.closed.size > 1 {
+          round = 1 + rng.below(model.closed.size - 1)
+          model.removed.add(round)
+          io.remove("run/closed/{round}")
+          if rng.below(2) == 0 { io.remove_tree("run/rounds/{round}") }
+          expect run_command("show run {round}") == removed(round)
         }
         else => {
           round = if rng.below(4) > 0 {
