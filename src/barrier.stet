@@ -7,8 +7,9 @@
 //   rounds/7/turn-0/      an empty folder, locked by a waiter that's working out the average
 //   closed/7              the pairs that round 7 closed with, and their average
 //
-// A round is closed once its record is in closed/. Only one can ever be published there, and every
-// member takes the outcome from that record and not from its own look at the results.
+// A round is closed once it or any later round has a record in closed/, since the operator may
+// remove all but the latest. Only one can ever be published for a round, and every member takes the
+// outcome from that record and not from its own look at the results.
 import io
 import json { Json }
 import time
@@ -79,6 +80,15 @@ pub type Replaced {}
 
 pub Replaced is Shown {
   fn text(self) -> LogLine { "the barrier has been removed or replaced" }
+}
+
+// A round has closed, and the operator has since cleared out its verdict.
+pub data VerdictRemoved { round: Round }
+
+pub VerdictRemoved is Shown {
+  fn text(self) -> LogLine {
+    "round {@round} has closed and its verdict has been removed, so a member has to join"
+  }
 }
 
 // Creates a barrier. It's safe to repeat with the same arguments, even at the same time.
@@ -296,7 +306,7 @@ pub fn Barrier.with_turn<E>(self, round: Round, turn: Int, work: fn() fails E) -
 // Another waiter closed the round while this one was working out the average.
 type Overtaken {}
 
-// Publishes these pairs and their average as a round's verdict, unless it has one already.
+// Publishes these pairs and their average as a round's verdict, unless it has closed already.
 pub fn Barrier.close(self, round: Round, pairs: [Pair]) {
   // The verdict that's saved names this round and just these pairs.
   claim before records.publish<Verdict>(file, _, saved, _) {
@@ -321,12 +331,23 @@ pub fn Barrier.close(self, round: Round, pairs: [Pair]) {
     records.write_numbers.calls.size == records.block_count(@size)
   }
 
+  // A free name isn't enough: the round has to be found open, once the average is worked out.
+  claim before FileControl.link_in(_, _, _, _) {
+    last Barrier.verdict(_, asked) returned none and asked == round
+  }
+
+  claim before Barrier.verdict(_, _) {
+    records.write_numbers.calls.size == records.block_count(@size)
+  }
+
   verdict = Verdict { round, pairs: copy pairs }
   _ = @publish(@verdict_file(round), round, verdict, add => {
     for index in 0..records.block_count(@size) {
       if io.exists(@verdict_file(round).path()) { fail Overtaken {} }
       add(@average_block(round, pairs, index))
     }
+
+    if @verdict(round) is not none { fail Overtaken {} }
   }) catch Overtaken(_) {
     false
   }
@@ -372,7 +393,7 @@ fn Barrier.result_block(self, round: Round, member: Member, index: Size) -> List
   record.block(index)
 }
 
-fn Barrier.open_verdict(self, round: Round) -> Record<Verdict>? {
+fn Barrier.find_verdict(self, round: Round) -> Record<Verdict>? {
   claim before records.open<Verdict>(file) { file == @verdict_file(round) }
 
   // Nobody acts on a verdict that a power cut could take back.
@@ -390,7 +411,18 @@ fn Barrier.open_verdict(self, round: Round) -> Record<Verdict>? {
   record
 }
 
-// Returns none while the round is open.
+// Returns none if the round hadn't closed when this began, and fails if its verdict has been
+// removed.
+pub fn Barrier.open_verdict(self, round: Round) -> Record<Verdict>? {
+  if @find_verdict(round) is some(record) { return record }
+  latest = @latest_closed() catch io.Error { reason: :missing, .. } { 0 }
+  if latest <= round { return none }
+
+  // Both rounds may have closed since the first look.
+  @find_verdict(round) else fail VerdictRemoved { round }
+}
+
+// Like `open_verdict`, without the average.
 pub fn Barrier.verdict(self, round: Round) -> Verdict? {
   // It's whatever the round's one record says.
   claim if succeeds {
@@ -410,10 +442,22 @@ pub fn Barrier.verdict(self, round: Round) -> Verdict? {
 // Returns a bell that rings when a round closes.
 pub fn Barrier.bell(self) -> Bell { Bell.on(@closed_folder()) }
 
-// Returns the round after the last one that has closed.
-pub fn Barrier.open_round(self) -> Round {
-  closed = io.list_names(@closed_folder()).filter_map(name => Round.of(try name.to_int()))
-  if closed.max() is some(last) { last + 1 } else { 1 }
+// Returns the last round that has closed, or 0 if none has.
+fn Barrier.latest_closed(self) -> Int {
+  io.list_names(@closed_folder()).filter_map(name => Round.of(try name.to_int())).max() else 0
+}
+
+pub fn Barrier.open_round(self) -> Round { @latest_closed() + 1 }
+
+// Whether a round has closed, whether or not it still has its verdict.
+pub fn Barrier.has_closed(self, round: Round) -> Bool {
+  claim if succeeds {
+    last Barrier.latest_closed returned latest and result == (round <= latest)
+  }
+
+  latest = @latest_closed()
+  @check_current()
+  round <= latest
 }
 
 // Returns the verdict that opened a round, or none for round 1.
@@ -426,8 +470,7 @@ pub fn Barrier.verdict_before(self, round: Round) -> Verdict? {
 }
 
 // Writes the state that a round starts from, as text. That's the average of the round before it.
-// With no `out`, it goes to standard output.
-pub fn Barrier.export_state(self, round: Round, out: Path?) {
+pub fn Barrier.export_state(self, round: Round, out: Path) {
   claim before export<Plan>(_, _) { round == 1 }
   claim before export<Verdict>(record, _) { record.header.round == round - 1 }
   claim before records.open<Verdict>(file) { round > 1 and file == @verdict_file(round - 1) }
@@ -438,7 +481,8 @@ pub fn Barrier.export_state(self, round: Round, out: Path?) {
   export(@open_verdict(round - 1) else fail Refusal.not_open(round), out)
 }
 
-fn export<T>(record: Record<T>, out: Path?) {
+// Writes a record's numbers as text. With no `out`, they go to standard output.
+pub fn export<T>(record: Record<T>, out: Path?) {
   io.save_or_print(
     out,
     add => for index in 0..records.block_count(record.count) {

@@ -2,7 +2,7 @@
 import cli
 import file_details
 import io
-import ./barrier { Barrier, Plan, Round, Verdict }
+import ./barrier { Barrier, Plan, Round, Verdict, VerdictRemoved }
 import ./closing { Ensemble }
 import ./meeting { Outcome }
 import ./members { Member, Pair }
@@ -71,10 +71,9 @@ claim before Barrier.leave(_, round, member, _) {
 
 // A restart is only noted once that round's state has been written out.
 claim before Barrier.note_restart(place, round, _) {
-  last Barrier.export_state(from, exported, out) returned _
+  last Barrier.export_state(from, exported, _) returned _
     and identical(from, place)
     and exported == round
-    and out is not none
 }
 
 const excluded_code: u8 = 3
@@ -169,8 +168,15 @@ fn join(folder: Path, member: Member, options: Attend) -> u8 {
 
   out = options.out.path()
   place = open_beside(folder, out)
-  deliver(place, member, meeting.join(place, member, options.timeout else forever), out)
-  0
+  loop {
+    // If a verdict is removed meanwhile, there's a later one to go on from.
+    outcome = meeting.join(place, member, options.timeout else forever) catch VerdictRemoved(_) {
+      continue
+    }
+
+    deliver(place, member, outcome, out) catch VerdictRemoved(_) { continue }
+    return 0
+  }
 }
 
 fn arrive(folder: Path, member: Member, round: Round, input: Path?, options: Attend) -> u8 {
@@ -190,9 +196,16 @@ fn arrive(folder: Path, member: Member, round: Round, input: Path?, options: Att
 
   out = options.out.path()
   place = open_beside(folder, out)
-  outcome = meeting.arrive(place, member, round, read_numbers(input), options.timeout else forever)
-  deliver(place, member, outcome, out)
-  if outcome.verdict is some(verdict) and verdict.keeps(member) { 0 } else { excluded_code }
+  own_numbers = read_numbers(input)
+  loop {
+    outcome = meeting.arrive(place, member, round, own_numbers, options.timeout else forever)
+
+    // The state's verdict may have just been removed. Asking again finds a later one for a
+    // straggler, and fails if it's this round's own.
+    deliver(place, member, outcome, out) catch VerdictRemoved(_) { continue }
+    is_kept = outcome.verdict is some(verdict) and verdict.keeps(member)
+    return if is_kept { 0 } else { excluded_code }
+  }
 }
 
 fn status(folder: Path) -> u8 {
@@ -217,9 +230,9 @@ fn status(folder: Path) -> u8 {
 
 fn show(folder: Path, round: Round) -> u8 {
   place = barrier.open(folder)
-  verdict = place.verdict(round) else fail barrier.Refusal.not_closed(round)
-  Console.print(member_line(verdict))
-  place.export_state(round + 1, none)
+  record = place.open_verdict(round) else fail barrier.Refusal.not_closed(round)
+  Console.print(member_line(record.header))
+  barrier.export(record, none)
   0
 }
 

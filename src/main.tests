@@ -802,9 +802,14 @@ test "a suspended waiter whose verdict was removed is told to join" with scenari
   })
 }
 
-// Has pairs 1 and 2 close a round with the numbers "N 0", though another member may be frozen.
+// Has pairs 1 and 2 close a round with the numbers "N 0", though another member may be frozen. The
+// clock jumps to the deadline, since the simulation fails a listing that's frozen for 30 seconds.
 fn close_without_waiting(round: Int) {
-  leave_until_overdue(round, "{round} 0")
+  for name in "1+ 1- 2+ 2-".words() {
+    expect run_command(arrival(name, round, "{round} 0") + " --timeout 0s").exit_code == 4
+  }
+
+  move_clock(10m)
   expect run_command("join run 1+ --out state1+ --timeout 0s").exit_code == 0
 }
 
@@ -822,7 +827,7 @@ test "wherever a closer is frozen, it can't bring back a verdict that was remove
         expect run_command(weighted_arrival("1+") + " --timeout 0s").exit_code == 0
         close_without_waiting(2)
         first = run_command("show run 1").stdout
-        remove_file("run/closed/1")
+        io.remove("run/closed/1")
         if not keeps_results { io.remove_tree("run/rounds/1") }
         first
       },
@@ -855,7 +860,7 @@ fn expect_outlasts_clearing(command: Str, steps: Int, cleared: [Int], answers: [
       _ => {
         for round in 3..=4 { close_without_waiting(round) }
         for round in cleared {
-          remove_file("run/closed/{round}")
+          io.remove("run/closed/{round}")
           io.remove_tree("run/rounds/{round}")
         }
       },

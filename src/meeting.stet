@@ -1,6 +1,6 @@
 // What a member does at the barrier: leave its numbers, wait, and close the round if it may.
 import io
-import ./barrier { Barrier, Refusal, Round, Verdict }
+import ./barrier { Barrier, Refusal, Round, Verdict, VerdictRemoved }
 import ./closing
 import ./members { Member }
 import ./numbers { Finite }
@@ -82,10 +82,17 @@ pub fn arrive(
   Outcome { verdict, next: max(place.open_round(), round + 1) }
 }
 
-// Runs work in a round's folder, which the operator may remove as soon as the round has closed.
-fn in_round<E>(place: Barrier, round: Round, work: fn() -> Verdict fails E | io.Error) -> Verdict {
-  work() catch io.Error(cause) {
+// Runs work that needs a round's folder and the verdict before it. The operator may remove either
+// as soon as the round has closed.
+fn in_round<E>(
+  place: Barrier,
+  round: Round,
+  work: fn() -> Verdict fails E | io.Error | VerdictRemoved,
+) -> Verdict {
+  (work() catch io.Error(cause) {
     if cause.reason is not :missing { fail cause }
+    place.verdict(round) else fail cause
+  }) catch VerdictRemoved(cause) {
     place.verdict(round) else fail cause
   }
 }
@@ -132,7 +139,7 @@ pub fn hand_out(place: Barrier, member: Member, outcome: Outcome, out: Path) {
   // Only this member is let in, and if it was left behind, it always is, unless it's too late.
   claim before Barrier.note_restart(_, round, noted) { round == outcome.next and noted == member }
   claim if succeeds and outcome.verdict is some(told) and not told.pairs.has(member.pair) {
-    Barrier.note_restart returned _ or Barrier.verdict(round: outcome.next) returned some(_)
+    Barrier.note_restart returned _ or Barrier.has_closed(round: outcome.next) returned true
   }
 
   place.export_state(outcome.next, out)
@@ -141,7 +148,7 @@ pub fn hand_out(place: Barrier, member: Member, outcome: Outcome, out: Path) {
   if outcome.verdict is some(verdict) and not verdict.keeps(member) {
     place.note_restart(outcome.next, member) catch io.Error(e) {
       // That round may have closed meanwhile, and its folder been removed.
-      if e.reason is not :missing or place.verdict(outcome.next) is none { fail e }
+      if e.reason is not :missing or not place.has_closed(outcome.next) { fail e }
     }
   }
 }
