@@ -333,13 +333,19 @@ pub fn Barrier.close(self, round: Round, pairs: [Pair]) {
 
   // A free name isn't enough: the round has to be found open, once the average is worked out.
   claim before FileControl.link_in(_, _, _, _) {
-    last Barrier.verdict(_, asked) returned none and asked == round
+    last Barrier.latest_closed returned latest and latest < round
   }
 
-  claim before Barrier.verdict(_, _) {
+  claim before Barrier.latest_closed(_) {
     records.write_numbers.calls.size == records.block_count(@size)
   }
 
+  // This verdict lets the one before it be removed, so nobody may still be about to publish that.
+  claim before FileControl.link_in(_, _, _, _) {
+    round == 1 or Barrier.discard_drafts(round: round - 1) returned _
+  }
+
+  if round > 1 { @discard_drafts(round - 1) }
   verdict = Verdict { round, pairs: copy pairs }
   _ = @publish(@verdict_file(round), round, verdict, add => {
     for index in 0..records.block_count(@size) {
@@ -347,10 +353,30 @@ pub fn Barrier.close(self, round: Round, pairs: [Pair]) {
       add(@average_block(round, pairs, index))
     }
 
-    if @verdict(round) is not none { fail Overtaken {} }
+    if @latest_closed() >= round { fail Overtaken {} }
   }) catch Overtaken(_) {
     false
   }
+}
+
+// Stops whoever is still saving a record in a closed round. A closer can freeze just after it found
+// the round open, and wake when the verdict's name is free again. But its draft existed before the
+// round closed, so this finds it, and the closer has nothing left to publish.
+pub fn Barrier.discard_drafts(self, round: Round) {
+  claim never uses files except [files.read, io.Folder.open_to_edit, io.Folder.remove]
+  claim before io.Folder.open_to_edit(path) { path == @round_folder(round) }
+  claim before io.Folder.remove(_, name, _) {
+    records.is_draft(name)
+      and after io.Folder.open_to_edit returned _ { Barrier.check_current returned _ }
+  }
+
+  {
+    folder = io.Folder.open_to_edit(@round_folder(round))
+    @check_current()
+    for name in folder.list_names() {
+      if records.is_draft(name) { folder.remove(name, durable: false) }
+    }
+  } catch io.Error { reason: :missing, .. } {}
 }
 
 fn Barrier.average_block(self, round: Round, pairs: [Pair], index: Size) -> List<Finite> {
@@ -414,6 +440,12 @@ fn Barrier.find_verdict(self, round: Round) -> Record<Verdict>? {
 // Returns none if the round hadn't closed when this began, and fails if its verdict has been
 // removed.
 pub fn Barrier.open_verdict(self, round: Round) -> Record<Verdict>? {
+  // A round never passes for open when a later one was found closed.
+  claim if succeeds and result is none {
+    (last Barrier.latest_closed returned latest and latest <= round)
+      or Barrier.latest_closed failed io.Error { reason: :missing, .. }
+  }
+
   if @find_verdict(round) is some(record) { return record }
   latest = @latest_closed() catch io.Error { reason: :missing, .. } { 0 }
   if latest <= round { return none }
@@ -444,6 +476,14 @@ pub fn Barrier.bell(self) -> Bell { Bell.on(@closed_folder()) }
 
 // Returns the last round that has closed, or 0 if none has.
 fn Barrier.latest_closed(self) -> Int {
+  // No verdict in a listing of the folder is for a later round.
+  claim before io.list_names(folder) { folder == @closed_folder() }
+  claim if succeeds {
+    last io.list_names returned names and every name in names {
+      if name.to_int() is some(round) { round <= result }
+    }
+  }
+
   io.list_names(@closed_folder()).filter_map(name => Round.of(try name.to_int())).max() else 0
 }
 

@@ -9,10 +9,12 @@ import ./members { Member, Pair }
 import ./numbers { Finite }
 import ./records
 
-// Apart from the state that it hands out, the only files that the program writes are new records.
+// Apart from the state that it hands out, the only files that the program writes are new records,
+// and the only ones that it removes are drafts.
 claim never uses files except [
   files.read,
   records.publish,
+  Barrier.discard_drafts,
   io.make_folders,
   io.sync,
   io.lock,
@@ -27,6 +29,8 @@ claim never uses records.publish except [
   Barrier.start_clock,
   Barrier.close,
 ]
+
+claim never uses Barrier.discard_drafts except [Barrier.close]
 
 // Once a barrier is open, every record is checked to be going into that same barrier.
 claim never uses records.publish except [barrier.create, Barrier.publish]

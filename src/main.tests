@@ -771,6 +771,17 @@ test "a round whose verdict was removed doesn't close again" with scenarios {
   })
 }
 
+test "closing a round discards the last one's drafts, and nothing else" with scenarios {
+  with_barrier(() => {
+    close_with_two_pairs(1, "1 1")
+    write_file("run/rounds/1/notes", "mine")
+    before = files_in("run/rounds/1")
+    for round in 1..=2 { write_file("run/rounds/{round}/draft-0", "") }
+    close_with_two_pairs(2, "2 2")
+    expect files_in("run/rounds/1") == before and read_file("run/rounds/2/draft-0") == ""
+  })
+}
+
 test "a verdict that's left among removed ones still stands" with scenarios {
   with_barrier(() => {
     for round in 1..=4 { close_with_two_pairs(round, "{round} 0") }

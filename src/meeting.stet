@@ -99,6 +99,12 @@ fn in_round<E>(
 
 // The round may close at any moment during this. Its verdict then says whether the result counted.
 fn enter(place: Barrier, member: Member, round: Round, values: [Finite]) {
+  claim if fails Refusal.not_restarted(_) {
+    last Barrier.verdict_before returned some(previous)
+      and not previous.pairs.has(member.pair)
+      and Barrier.was_restarted(round: round, member: member) returned false
+  }
+
   // A member that was left behind can only have stale numbers until it has been restarted.
   if place.verdict_before(round) is some(previous) and not previous.keeps(member) {
     if not place.was_restarted(round, member) { fail Refusal.not_restarted(round) }
