@@ -471,6 +471,17 @@ pub fn Barrier.verdict(self, round: Round) -> Verdict? {
   (try @open_verdict(round)).header
 }
 
+// What can be seen of a round's verdict without listing all of them. It changes when the round
+// closes, unless its verdict comes and goes within one tick of the disk's clock.
+pub data Glance { has_verdict: Bool, folder: io.Stat? }
+
+pub fn Barrier.glance(self, round: Round) -> Glance {
+  folder = io.stat(@closed_folder())
+  has_verdict = io.exists(@verdict_file(round).path())
+  @check_current()
+  Glance { has_verdict, folder }
+}
+
 // Returns a bell that rings when a round closes.
 pub fn Barrier.bell(self) -> Bell { Bell.on(@closed_folder()) }
 

@@ -824,6 +824,20 @@ fn close_without_waiting(round: Int) {
   expect run_command("join run 1+ --out state1+ --timeout 0s").exit_code == 0
 }
 
+test "a waiter that was only briefly suspended notices a removed verdict at once" with scenarios {
+  with_barrier(() => {
+    waiter = start_command(arrival("3+", 1, "8 8"))
+    wait(1s + 100ms)
+    waiter.signal(:stop)
+    for round in 1..=2 { close_without_waiting(round) }
+    io.remove("run/closed/1")
+    io.remove_tree("run/rounds/1")
+    waiter.signal(:cont)
+    expect_ends([waiter], 1, "")
+    expect waiter.stderr() == removed(1).stderr
+  })
+}
+
 test "wherever a closer is frozen, it can't bring back a verdict that was removed" with scenarios {
   set_time_limit(120s)
   with_overdue_round(() => {

@@ -1,11 +1,14 @@
 // What a member does at the barrier: leave its numbers, wait, and close the round if it may.
 import io
-import ./barrier { Barrier, Refusal, Round, Verdict, VerdictRemoved }
+import ./barrier { Barrier, Glance, Refusal, Round, Verdict, VerdictRemoved }
 import ./closing
 import ./members { Member }
 import ./numbers { Finite }
 
 const poll_interval = 500ms
+
+// A long run has many verdicts, so a waiter that sees no change only lists them this often.
+const listing_interval = 30s
 
 // How long a waiter leaves the closing to another, before it supposes that one to be frozen.
 const patience = 5s
@@ -186,8 +189,11 @@ fn wait_for_verdict(place: Barrier, round: Round, timeout: Duration) -> Verdict 
   place.start_clock(round)
   began = Clock.monotonic()
   var bell = place.bell(), has_warned = false, closable_since: MonotonicTime? = none
+  var last_look: (Glance, Int)? = none
   loop {
-    if place.verdict(round) is some(verdict) { return verdict }
+    look = (place.glance(round), (Clock.monotonic() - began).ms() / listing_interval.ms())
+    if look != last_look and place.verdict(round) is some(verdict) { return verdict }
+    last_look = look
 
     // The time is read before the results are listed, so that all who were in time are seen.
     waited = Clock.monotonic() - began
