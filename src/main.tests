@@ -794,6 +794,30 @@ test "a verdict that's left among removed ones still stands" with scenarios {
   })
 }
 
+test "a barrier that was saved and cleared out before removal was allowed still works"
+    with scenarios {
+  with_machine(() => {
+    saved = [
+      ("start", `{"ensemble":{"pairs":3,"quorum":2},"deadline_ms":0}`),
+      ("closed/1", `{"round":1,"pairs":[1,2]}`),
+      ("closed/4", `{"round":4,"pairs":[1,2]}`),
+      ("rounds/4/1+.result", `{"round":4,"member":"1+"}`),
+    ]
+    for (name, header) in saved { write_file("run/{name}", "{header}\n@@@@@@@@") }
+
+    expect run_command(arrival("1+", 3, "32") + " --timeout 0s") == removed(3)
+    expect run_command(arrival("3+", 1, "32") + " --timeout 0s")
+      == CommandResult { exit_code: 3, stdout: exclusion(1, 5) }
+    expect run_command("status run").stdout.starts_with("round 5\n")
+    for name in "1+ 1- 2+".words() {
+      expect run_command(arrival(name, 5, "7") + " --timeout 0s").exit_code == 4
+    }
+
+    expect run_command(arrival("2-", 5, "3")).stdout == "kept 5\nmembers 1+ 1- 2+ 2-\nnext 6\n"
+    expect read_file("state2-") == "6\n"
+  })
+}
+
 test "a suspended waiter whose verdict was removed is told to join" with scenarios {
   with_barrier(() => {
     arriving = start_command(arrival("3+", 1, "8 8"))

@@ -50,6 +50,27 @@ kill -CONT $waiter
 expect_exit 1 wait $waiter
 expect_text leftover 'removed or replaced'
 
+# A suspended waiter whose verdict has been cleared out stops, and doesn't close its round again.
+"$PROGRAM" init long first --pairs 2 --quorum 1 --deadline 0s
+"$PROGRAM" arrive long 2+ 1 first --out unwritten --timeout 1m 2> leftover &
+waiter=$!
+for _ in $(seq 600); do [ -e long/rounds/1/clock ] || sleep 0.1; done
+kill -STOP $waiter
+trap 'kill -KILL $waiter' EXIT
+for round in 1 2; do
+  expect_exit 4 "$PROGRAM" arrive long 1+ $round first --out state --timeout 0s
+  expect_exit 0 "$PROGRAM" arrive long 1- $round first --out state --timeout 0s
+done
+rm long/closed/1
+kill -CONT $waiter
+trap - EXIT
+expect_exit 1 wait $waiter
+expect_text leftover 'verdict has been removed'
+expect_exit 1 "$PROGRAM" arrive long 2- 1 first --out unwritten
+expect_text err 'has to join'
+[ ! -e unwritten ]
+[ "$(ls long/closed)" = 2 ]
+
 expect_exit 1 "$PROGRAM" join missing 1+ --out state
 expect_text err 'no barrier'
 
