@@ -1,34 +1,16 @@
 # Notes
 
 ## Open questions
-SPEC.md is a brief. These are the choices that its owner is likeliest to want otherwise.
-
-- **When does the deadline start?** With the round's first result, so that copies which sit in a
-  batch queue, or a machine that was down, don't use it up.
-- **Who nudges a restarted copy?** The model does. A restart state is the latest shared average,
-  the same for `3+` and `3-`, and the copy applies its own nudge by the sign in its name.
-- **Does a round wait for a pair that the last one left behind?** Yes, until its deadline, which
-  gives a straggler time to catch up. So a copy that's gone for good makes every round last that long.
-- **What if too few pairs are complete at the deadline?** The round stays open, and closes as soon
-  as there are enough.
-- **Should a straggler prove that it used its restart state?** It needn't. Once it has been given
-  the state, even its old numbers count in the new round. A token to hand back wouldn't prove it
-  either, and refusing repeated numbers would refuse a model that's at rest.
-- **Should files have checksums?** They don't, so a flipped bit in a result is averaged, and one in a
-  verdict is handed out. Input that's cut off inside its last number counts too, as 2.5 for 2.5e-07.
-  Requiring a final newline would catch that.
-- **May old verdicts be removed?** No, so closed/ grows by one state each round. If closed/1 is
-  removed, a late pair can close round 1 again, with another average.
-- **May a sound result be withdrawn?** Not safely. If it's removed and left again while the round is
-  closing, the average can have some numbers from each version.
+None.
 
 ## Rules that must always hold
-1. Every survivor of a round sees the same member list and the same average, whoever closed it and
-   whatever crashed.
+1. Everyone who is told of a round is told the same member list and the same average, whoever closed
+   it and whatever crashed, even after old verdicts have been cleared out.
 2. A member counts only if its opposite counts too, and no pair that the closer found complete is
    left out.
 3. A round never closes with too few pairs, and nobody is left behind before the deadline.
-4. A result that arrives after closing never enters that round or the next.
+4. A result that arrives after closing never enters that round or the next, even if that round's
+   verdict is gone.
 5. The average is that of the listed members' numbers, each counted once, and of nothing else. It's
    always finite. It's the exact mean if that's a double, and otherwise one of the two doubles on
    either side of it, so at most one step from the nearest.
@@ -39,9 +21,25 @@ SPEC.md is a brief. These are the choices that its owner is likeliest to want ot
 9. A disk on which a round could close twice is refused.
 
 ## Other rules that a user would notice
+- The deadline starts with the round's first result, so that copies which sit in a batch queue, or a
+  machine that was down, don't use it up.
+- The model nudges a restarted copy. A restart state is the latest shared average, the same for `3+`
+  and `3-`, and the copy applies its own nudge by the sign in its name.
+- A round waits until its deadline for a pair that the last one left behind, which gives a straggler
+  time to catch up. So a copy that's gone for good makes every round last that long.
+- If too few pairs are complete at the deadline, the round stays open, and closes as soon as there
+  are enough.
+- A straggler needn't prove that it used its restart state. Once it has been given the state, even
+  its old numbers count in the new round.
+- Files have no checksums, so a flipped bit in a result is averaged, and one in a verdict is handed
+  out. Input needs no final newline, so it counts even if it's cut off inside its last number.
+- A sound result can't be withdrawn safely. If it's removed and left again while the round is
+  closing, the average can have some numbers from each version.
+- A `join` that was waiting in a round whose verdict is then removed reports on the latest round.
+- Closing a round removes the files named `draft-…` in the folder of the round before. A closer that
+  can't do so stops with the name, and the round stays open.
 - A member that a round left behind is refused in the next one until `arrive` or `join` has given it
-  that round's state. One that fails to write `--out`, or is killed first, doesn't count. The barrier
-  can't tell whether the model then really used that state.
+  that round's state. One that fails to write `--out`, or is killed first, doesn't count.
 - A member that was in time, but whose opposite wasn't, is excluded and restarted like a straggler.
 - A result that lands after the deadline counts if the closer sees it. One that lands while the
   average is being worked out may not.

@@ -487,12 +487,16 @@ pub fn Barrier.bell(self) -> Bell { Bell.on(@closed_folder()) }
 
 // Returns the last round that has closed, or 0 if none has.
 fn Barrier.latest_closed(self) -> Int {
-  // No verdict in a listing of the folder is for a later round.
+  // It's the highest round in a listing of the folder.
   claim before io.list_names(folder) { folder == @closed_folder() }
   claim if succeeds {
     last io.list_names returned names and every name in names {
       if name.to_int() is some(round) { round <= result }
     }
+  }
+
+  claim if succeeds and result != 0 {
+    last io.list_names returned names and names.any(name => name.to_int() == result)
   }
 
   io.list_names(@closed_folder()).filter_map(name => Round.of(try name.to_int())).max() else 0
