@@ -1,24 +1,31 @@
 # Notes
 
 ## Open questions
-None.
+- Does a recall that's too late for a closing use up the pair's bookings? For now it doesn't, so that
+  no booking is lost without a round having waited for the pair. But a member that was answered in
+  that moment still shows as booked, and its pair can be called back before it's ready.
 
 ## Rules that must always hold
 1. Everyone who is told of a round is told the same member list and the same average, whoever closed
    it and whatever crashed, even after old verdicts have been cleared out.
 2. A member counts only if its opposite counts too, and no pair that the closer found complete is
    left out.
-3. A round never closes with too few pairs, and nobody is left behind before the deadline.
+3. A round never closes with too few pairs, whoever is aside. Before its deadline, it leaves out only
+   pairs that its closer found aside.
 4. A result that arrives after closing never enters that round or the next, even if that round's
    verdict is gone.
 5. The average is that of the listed members' numbers, each counted once, and of nothing else. It's
    always finite. It's the exact mean if that's a double, and otherwise one of the two doubles on
    either side of it, so at most one step from the nearest.
-6. A straggler is told that it was excluded, and gets a shared state for a later round.
+6. A straggler is told that it was excluded, and gets a shared state for a later round. If its pair
+   is aside, that waits until the pair is called back, and meanwhile it can't leave a result.
 7. A copy that dies or freezes, at any point, can't keep the others from closing the round.
 8. A command keeps to the barrier that it opened. It never changes a later one in the same folder, or
    answers from it.
 9. A disk on which a round could close twice is refused.
+10. A pair whose members are both booked is called back within two closings, however fast the others
+    are and whoever crashes.
+11. Clearing out old results and verdicts changes nothing about who is aside, booked or called back.
 
 ## Other rules that a user would notice
 - The deadline starts with the round's first result, so that copies which sit in a batch queue, or a
@@ -26,7 +33,17 @@ None.
 - The model nudges a restarted copy. A restart state is the latest shared average, the same for `3+`
   and `3-`, and the copy applies its own nudge by the sign in its name.
 - A round waits until its deadline for a pair that the last one left behind, which gives a straggler
-  time to catch up. So a copy that's gone for good makes every round last that long.
+  time to catch up. So a copy that's gone for good makes every round last that long, until its pair
+  is aside.
+- An `arrive` for the open round by a member that's aside exits with 1, and doesn't book it.
+- An `arrive` that repeats a round which kept the member is told `kept`, even if its pair is now aside.
+- A booked waiter notices a recall within half a second. If it sleeps through the whole round that it
+  was called back to, it books again.
+- A booked `arrive` is refused as soon as its own verdict is removed, and its booking stands.
+- A recall that's too late for a closing lapses with that round. If `recall` sees that the round has
+  closed and the pair is aside, it calls the pair back to the new one.
+- If a round has a result but no saved deadline, because that member was killed, a booked waiter
+  times the deadline by its own wait, from when it saw the result.
 - If too few pairs are complete at the deadline, the round stays open, and closes as soon as there
   are enough.
 - A straggler needn't prove that it used its restart state. Once it has been given the state, even
