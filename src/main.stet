@@ -3,8 +3,9 @@ import cli
 import file_details
 import io
 import ./barrier { Barrier, Plan, Round, Verdict, VerdictRemoved }
+import ./closer
 import ./closing { Ensemble }
-import ./meeting { Outcome }
+import ./meeting { Outcome, Timeout }
 import ./members { Member, Pair }
 import ./numbers { Finite }
 import ./records
@@ -48,14 +49,14 @@ claim before Barrier.close(place, round, pairs) {
 
 // Nobody is left behind before the deadline.
 claim before Barrier.close(place, round, pairs) {
-  meeting.is_past_deadline(place, round) or every pair: Pair {
+  closer.is_past_deadline(place, round) or every pair: Pair {
     if pair <= place.plan.ensemble.pairs { pairs.has(pair) }
   }
 }
 
 // The results are listed after the time is read, so that nobody who was in time is missed.
 claim before Barrier.close(_, _, _) {
-  after meeting.time_left returned _ { Barrier.arrived called }
+  after closer.time_left returned _ { Barrier.arrived called }
 }
 
 // A round's deadline only starts once the round has a result.
@@ -172,11 +173,10 @@ fn join(folder: Path, member: Member, options: Attend) -> u8 {
 
   out = options.out.path()
   place = open_beside(folder, out)
+  var timeout = Timeout(options.timeout else forever)
   loop {
     // If a verdict is removed meanwhile, there's a later one to go on from.
-    outcome = meeting.join(place, member, options.timeout else forever) catch VerdictRemoved(_) {
-      continue
-    }
+    outcome = meeting.join(place, member, edit timeout) catch VerdictRemoved(_) { continue }
 
     deliver(place, member, outcome, out) catch VerdictRemoved(_) { continue }
     return 0
@@ -201,8 +201,9 @@ fn arrive(folder: Path, member: Member, round: Round, input: Path?, options: Att
   out = options.out.path()
   place = open_beside(folder, out)
   own_numbers = read_numbers(input)
+  var timeout = Timeout(options.timeout else forever)
   loop {
-    outcome = meeting.arrive(place, member, round, own_numbers, options.timeout else forever)
+    outcome = meeting.arrive(place, member, round, own_numbers, edit timeout)
 
     // The state's verdict may have just been removed. Asking again finds a later one for a
     // straggler, and fails if it's this round's own.

@@ -1,7 +1,8 @@
 // What a member does at the barrier: leave its numbers, wait, and close the round if it may.
 import io
 import ./barrier { Barrier, Glance, Refusal, Round, Verdict, VerdictRemoved }
-import ./closing
+import ./bell { Bell }
+import ./closer { Closer }
 import ./members { Member }
 import ./numbers { Finite }
 
@@ -9,9 +10,6 @@ const poll_interval = 500ms
 
 // A long run has many verdicts, so a waiter that sees no change only lists them this often.
 const listing_interval = 30s
-
-// How long a waiter leaves the closing to another, before it supposes that one to be frozen.
-const patience = 5s
 
 // What a member is told: a verdict, unless no round has closed yet, and which round to work on.
 pub data Outcome { verdict: Verdict?, next: Round }
@@ -25,13 +23,25 @@ pub StillOpen is Shown {
   }
 }
 
+// How long a command may wait in all, counted from when it first begins to.
+pub type Timeout { limit: Duration, began: MonotonicTime? }
+
+pub fn Timeout.new(limit: Duration) -> Timeout { Timeout { limit, began: none } }
+
+fn Timeout.left(edit self) -> Duration {
+  now = Clock.monotonic()
+  began = @began else now
+  @began = began
+  @limit - (now - began)
+}
+
 // Leaves a member's result, unless the round has closed, and waits for the round's verdict.
 pub fn arrive(
   place: Barrier,
   member: Member,
   round: Round,
   values: [Finite],
-  timeout: Duration,
+  edit timeout: Timeout,
 ) -> Outcome {
   // Whether or not it counted, the member hears of its own round, and is sent on to a later one.
   claim if succeeds {
@@ -72,7 +82,7 @@ pub fn arrive(
   } else {
     in_round(place, round, () => {
       enter(place, member, round, values)
-      wait_for_verdict(place, round, timeout)
+      wait_for_verdict(place, round, edit timeout)
     }) catch Refusal.not_restarted(_) {
       // The note of its restart may have been removed along with the round's folder.
       place.verdict(round) else fail Refusal.not_restarted(round)
@@ -118,7 +128,7 @@ fn enter(place: Barrier, member: Member, round: Round, values: [Finite]) {
 
 // Finds the round that a member should work on, when it starts or has lost its place. If the open
 // round has its result already, that means waiting for the round to close.
-pub fn join(place: Barrier, member: Member, timeout: Duration) -> Outcome {
+pub fn join(place: Barrier, member: Member, edit timeout: Timeout) -> Outcome {
   // It hears the saved verdict of the round before the one that it's sent to.
   claim if succeeds {
     if result.verdict is some(told) {
@@ -131,7 +141,7 @@ pub fn join(place: Barrier, member: Member, timeout: Duration) -> Outcome {
   place.check_member(member)
   round = place.open_round()
   if place.arrived(round).has(member) {
-    _ = in_round(place, round, () => wait_for_verdict(place, round, timeout))
+    _ = in_round(place, round, () => wait_for_verdict(place, round, edit timeout))
   }
 
   // Even if no result was found, that may be because the round closed and its folder was removed.
@@ -162,75 +172,41 @@ pub fn hand_out(place: Barrier, member: Member, outcome: Outcome, out: Path) {
   }
 }
 
-// Whether a round's deadline had passed when this member last looked at the time, either by the
-// round's clock or by the member's own wait.
-pub spec fn is_past_deadline(place: Barrier, round: Round) -> Bool {
-  deadline = place.plan.deadline_ms
-  (last Barrier.clock(_, asked) returned some(started)
-      and asked == round
-      and last Clock.now returned now
-      and now - started >= deadline)
-    or (last time_left(_, _, waited) returned _ and waited >= deadline)
-}
-
 // Waits in a round that has a result. Arrivals don't wake the waiters, since whoever completes the
 // round comes here and closes it. The regular look is for when that member dies first.
-fn wait_for_verdict(place: Barrier, round: Round, timeout: Duration) -> Verdict {
-  // The closing rule is told that time is up just when it is, no sooner and no later.
-  claim before closing.decide(_, _, is_overdue) { is_overdue == is_past_deadline(place, round) }
-
-  // A member's own wait is time that has really gone by since the deadline began to run.
-  claim before Clock.monotonic() { Barrier.start_clock(round: round) returned _ }
-  claim before time_left(_, _, waited) {
-    last Clock.monotonic returned now
-      and any Clock.monotonic() returned earlier { waited == now - earlier }
-  }
+fn wait_for_verdict(place: Barrier, round: Round, edit timeout: Timeout) -> Verdict {
+  claim before Closer.begin(_) { Barrier.start_clock(round: round) returned _ }
 
   place.start_clock(round)
-  began = Clock.monotonic()
-  var bell = place.bell(), has_warned = false, closable_since: MonotonicTime? = none
-  var last_look: (Glance, Int)? = none
+  var closer = Closer.begin(round), lookout = Lookout.on(place, round), has_warned = false
   loop {
-    look = (place.glance(round), (Clock.monotonic() - began).ms() / listing_interval.ms())
-    if look != last_look and place.verdict(round) is some(verdict) { return verdict }
-    last_look = look
-
-    // The time is read before the results are listed, so that all who were in time are seen.
-    waited = Clock.monotonic() - began
-    left = time_left(place, round, waited)
-    is_overdue = left <= 0s
-    if closing.decide(place.plan.ensemble, place.arrived(round), is_overdue) is some(pairs) {
-      // At the deadline every waiter gets here, and each would read every result. So one has the
-      // turn, and each time that patience runs out there's a new turn for one more.
-      since = closable_since else Clock.monotonic()
-      closable_since = since
-      turn = (Clock.monotonic() - since).ms() / patience.ms()
-      if place.with_turn(round, turn, () => place.close(round, pairs)) { continue }
-
-      // Members that only wait briefly would otherwise never take over from a frozen one.
-      if waited >= timeout {
-        place.close(round, pairs)
-        continue
+    if lookout.sees_change(place) and place.verdict(round) is some(verdict) { return verdict }
+    left = timeout.left()
+    var pause = left
+    match closer.attempt(place, left <= 0s) {
+      :closed => continue
+      :retry(longest_pause) => pause = min(pause, longest_pause)
+      :stalled => if not has_warned and place.verdict(round) is none {
+        Log.line("meet: round {round} is past its deadline, with too few complete pairs")
+        has_warned = true
       }
-    } else if is_overdue and not has_warned and place.verdict(round) is none {
-      Log.line("meet: round {round} is past its deadline, with too few complete pairs")
-      has_warned = true
     }
 
-    if waited >= timeout { fail StillOpen { round } }
-    pause = min(poll_interval, timeout - waited)
-    bell.wait(if is_overdue { pause } else { min(pause, left) })
+    if left <= 0s { fail StillOpen { round } }
+    lookout.wait(pause)
   }
 }
 
-// The wall clock can be set back, but a member that has itself waited out the deadline knows that
-// it has passed.
-fn time_left(place: Barrier, round: Round, waited: Duration) -> Duration {
-  elapsed = if place.clock(round) is some(started) {
-    max(Clock.now() - started, waited)
-  } else {
-    waited
-  }
+// Tells a round's waiter when the verdicts are worth reading again.
+type Lookout { round: Round, bell: Bell, began: MonotonicTime, last_look: (Glance, Int)? }
 
-  place.plan.deadline_ms - elapsed
+fn Lookout.on(place: Barrier, round: Round) -> Lookout {
+  Lookout { round, bell: place.bell(), began: Clock.monotonic(), last_look: none }
 }
+
+fn Lookout.sees_change(edit self, place: Barrier) -> Bool {
+  look = (place.glance(@round), (Clock.monotonic() - @began).ms() / listing_interval.ms())
+  replace(edit @last_look, look) != look
+}
+
+fn Lookout.wait(edit self, limit: Duration) { @bell.wait(min(poll_interval, limit)) }

@@ -1,0 +1,80 @@
+// A waiter's part in closing a round: it times the deadline, and closes the round when it may.
+import ./barrier { Barrier, Round }
+import ./closing
+
+// How long a waiter leaves the closing to another, before it supposes that one to be frozen.
+const patience = 5s
+
+// `began` is when this waiter knew the round's deadline to be running.
+pub type Closer { pub readonly round: Round, began: MonotonicTime, closable_since: MonotonicTime? }
+
+pub type Attempt =
+  | closed
+  | stalled  // The round is past its deadline, with too few complete pairs.
+  | retry(longest_pause: Duration)
+
+pub fn Closer.begin(round: Round) -> Closer {
+  claim result.round == round and last Clock.monotonic returned now and result.began == now
+
+  Closer { round, began: Clock.monotonic(), closable_since: none }
+}
+
+// Whether a round's deadline had passed when this member last looked at the time, either by the
+// round's clock or by the member's own wait.
+pub spec fn is_past_deadline(place: Barrier, round: Round) -> Bool {
+  deadline = place.plan.deadline_ms
+  (last Barrier.clock(_, asked) returned some(started)
+      and asked == round
+      and last Clock.now returned now
+      and now - started >= deadline)
+    or (last time_left(_, _, waited) returned _ and waited >= deadline)
+}
+
+// Closes the round if that's due. `is_last` says that the waiter is about to give up.
+pub fn Closer.attempt(edit self, place: Barrier, is_last: Bool) -> Attempt {
+  // The closing rule is told that time is up just when it is, no sooner and no later.
+  claim before closing.decide(_, _, is_overdue) {
+    is_overdue == is_past_deadline(place, old @round)
+  }
+
+  // A member's own wait is time that has really gone by since it began.
+  claim @round == old @round and @began == old @began
+  claim before time_left(_, _, waited) {
+    last Clock.monotonic returned now and waited == now - old @began
+  }
+
+  // The time is read before the results are listed, so that all who were in time are seen.
+  round = @round
+  left = time_left(place, round, Clock.monotonic() - @began)
+  is_overdue = left <= 0s
+  if closing.decide(place.plan.ensemble, place.arrived(round), is_overdue) is some(pairs) {
+    // At the deadline every waiter gets here, and each would read every result. So one has the
+    // turn, and each time that patience runs out there's a new turn for one more.
+    since = @closable_since else Clock.monotonic()
+    @closable_since = since
+    turn = (Clock.monotonic() - since).ms() / patience.ms()
+    if place.with_turn(round, turn, () => place.close(round, pairs)) { return :closed }
+
+    // Members that only wait briefly would otherwise never take over from a frozen one.
+    if is_last {
+      place.close(round, pairs)
+      return :closed
+    }
+  } else if is_overdue {
+    return :stalled
+  }
+
+  :retry(if is_overdue { forever } else { left })
+}
+
+// The wall clock can be set back, but a member that has itself waited out the deadline knows that
+// it has passed.
+fn time_left(place: Barrier, round: Round, waited: Duration) -> Duration {
+  elapsed = if place.clock(round) is some(started) {
+    max(Clock.now() - started, waited)
+  } else {
+    waited
+  }
+
+  place.plan.deadline_ms - elapsed
+}
