@@ -5,7 +5,7 @@
 //   rounds/7/3+.restart   says that the member was given the state that round 7 starts from
 //   rounds/7/clock        when the deadline began to run
 //   rounds/7/turn-0/      an empty folder, locked by a waiter that's working out the average
-//   closed/7              the pairs that round 7 closed with, and their average
+//   closed/7              the pairs that round 7 closed with, their average, and who is absent
 //
 // A round is closed once it or any later round has a record in closed/, since the operator may
 // remove all but the latest. Only one can ever be published for a round, and every member takes the
@@ -19,13 +19,15 @@ import ./closing { Ensemble }
 import ./members { Member, Pair }
 import ./numbers { Finite }
 import ./records { Location, Record }
+import ./roll { Absences, Count, Roll }
 
 pub type Round = Int where it >= 1
 
-pub data Plan { ensemble: Ensemble, deadline_ms: time.Milliseconds }
+pub data Plan { ensemble: Ensemble, deadline_ms: time.Milliseconds, aside_after: Count? }
 pub Plan is Json { is_saved = true }
 
-pub data Verdict { round: Round, pairs: List<Pair> }
+// Only the latest verdict is sure to stay, so each carries forward all that's known of absences.
+pub data Verdict { round: Round, pairs: List<Pair>, absences: Absences = Map() }
 pub Verdict is Json { is_saved = true }
 
 pub fn Verdict.keeps(self, member: Member) -> Bool { @pairs.has(member.pair) }
@@ -307,10 +309,13 @@ pub fn Barrier.with_turn<E>(self, round: Round, turn: Int, work: fn() fails E) -
 type Overtaken {}
 
 // Publishes these pairs and their average as a round's verdict, unless it has closed already.
-pub fn Barrier.close(self, round: Round, pairs: [Pair]) {
-  // The verdict that's saved names this round and just these pairs.
+pub fn Barrier.close(self, round: Round, pairs: [Pair], absences: Absences) {
+  // The verdict that's saved names this round, and just these pairs and absences.
   claim before records.publish<Verdict>(file, _, saved, _) {
-    file == @verdict_file(round) and saved.round == round and saved.pairs == pairs
+    file == @verdict_file(round)
+      and saved.round == round
+      and saved.pairs == pairs
+      and identical(saved.absences, absences)
   }
 
   // Its numbers are those pairs' average for this round: each block once, in order, and no others.
@@ -346,7 +351,7 @@ pub fn Barrier.close(self, round: Round, pairs: [Pair]) {
   }
 
   if round > 1 { @discard_drafts(round - 1) }
-  verdict = Verdict { round, pairs: copy pairs }
+  verdict = Verdict { round, pairs: copy pairs, absences }
   _ = @publish(@verdict_file(round), round, verdict, add => {
     for index in 0..records.block_count(@size) {
       if io.exists(@verdict_file(round).path()) { fail Overtaken {} }
@@ -522,6 +527,21 @@ pub fn Barrier.verdict_before(self, round: Round) -> Verdict? {
 
   if round == 1 { return none }
   @verdict(round - 1) else fail Refusal.not_open(round)
+}
+
+// Returns where the pairs stood when a round opened.
+pub fn Barrier.opening_roll(self, round: Round) -> Roll {
+  previous = if @plan.aside_after is none { none } else { @verdict_before(round) }
+  Roll { round, aside_after: @plan.aside_after, absences: previous?.absences else Map() }
+}
+
+// Returns where the pairs stand in the open round.
+pub fn Barrier.open_roll(self) -> Roll {
+  loop {
+    // If a verdict is removed meanwhile, there's a later one to go on from.
+    roll = @opening_roll(@open_round()) catch VerdictRemoved(_) { continue }
+    return roll
+  }
 }
 
 // Writes the state that a round starts from, as text. That's the average of the round before it.

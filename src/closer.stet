@@ -1,22 +1,30 @@
 // A waiter's part in closing a round: it times the deadline, and closes the round when it may.
 import ./barrier { Barrier, Round }
 import ./closing
+import ./members { Pair }
+import ./roll { Roll }
 
 // How long a waiter leaves the closing to another, before it supposes that one to be frozen.
 const patience = 5s
 
 // `began` is when this waiter knew the round's deadline to be running.
-pub type Closer { pub readonly round: Round, began: MonotonicTime, closable_since: MonotonicTime? }
+pub type Closer { pub readonly opening: Roll, began: MonotonicTime, closable_since: MonotonicTime? }
 
 pub type Attempt =
   | closed
   | stalled  // The round is past its deadline, with too few complete pairs.
   | retry(longest_pause: Duration)
 
-pub fn Closer.begin(round: Round) -> Closer {
-  claim result.round == round and last Clock.monotonic returned now and result.began == now
+pub fn Closer.begin(place: Barrier, round: Round) -> Closer {
+  claim if succeeds {
+    last Barrier.opening_roll(_, asked) returned opening
+      and asked == round
+      and identical(result.opening, opening)
+  }
 
-  Closer { round, began: Clock.monotonic(), closable_since: none }
+  claim if succeeds { last Clock.monotonic returned now and result.began == now }
+
+  Closer { opening: place.opening_roll(round), began: Clock.monotonic(), closable_since: none }
 }
 
 // Whether a round's deadline had passed when this member last looked at the time, either by the
@@ -34,17 +42,17 @@ pub spec fn is_past_deadline(place: Barrier, round: Round) -> Bool {
 pub fn Closer.attempt(edit self, place: Barrier, is_last: Bool) -> Attempt {
   // The closing rule is told that time is up just when it is, no sooner and no later.
   claim before closing.decide(_, _, is_overdue) {
-    is_overdue == is_past_deadline(place, old @round)
+    is_overdue == is_past_deadline(place, old @opening.round)
   }
 
   // A member's own wait is time that has really gone by since it began.
-  claim @round == old @round and @began == old @began
+  claim identical(@opening, old @opening) and @began == old @began
   claim before time_left(_, _, waited) {
     last Clock.monotonic returned now and waited == now - old @began
   }
 
   // The time is read before the results are listed, so that all who were in time are seen.
-  round = @round
+  round = @opening.round
   left = time_left(place, round, Clock.monotonic() - @began)
   is_overdue = left <= 0s
   if closing.decide(place.plan.ensemble, place.arrived(round), is_overdue) is some(pairs) {
@@ -53,11 +61,11 @@ pub fn Closer.attempt(edit self, place: Barrier, is_last: Bool) -> Attempt {
     since = @closable_since else Clock.monotonic()
     @closable_since = since
     turn = (Clock.monotonic() - since).ms() / patience.ms()
-    if place.with_turn(round, turn, () => place.close(round, pairs)) { return :closed }
+    if place.with_turn(round, turn, () => close(place, @opening, pairs)) { return :closed }
 
     // Members that only wait briefly would otherwise never take over from a frozen one.
     if is_last {
-      place.close(round, pairs)
+      close(place, @opening, pairs)
       return :closed
     }
   } else if is_overdue {
@@ -65,6 +73,10 @@ pub fn Closer.attempt(edit self, place: Barrier, is_last: Bool) -> Attempt {
   }
 
   :retry(if is_overdue { forever } else { left })
+}
+
+fn close(place: Barrier, roll: Roll, pairs: [Pair]) {
+  place.close(roll.round, pairs, roll.absences_after(place.plan.ensemble.pairs, pairs))
 }
 
 // The wall clock can be set back, but a member that has itself waited out the deadline knows that

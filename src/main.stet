@@ -9,6 +9,7 @@ import ./meeting { Outcome, Timeout }
 import ./members { Member, Pair }
 import ./numbers { Finite }
 import ./records
+import ./roll { Count }
 
 // Apart from the state that it hands out, the only files that the program writes are new records,
 // and the only ones that it removes are drafts.
@@ -38,7 +39,7 @@ claim never uses records.publish except [barrier.create, Barrier.publish]
 
 // A round closes only with the pairs that the rule chose, by the barrier's own quorum and from that
 // round's own results.
-claim before Barrier.close(place, round, pairs) {
+claim before Barrier.close(place, round, pairs, _) {
   last Barrier.arrived(_, listed_round) returned arrived
     and listed_round == round
     and last closing.decide(ensemble, given, _) returned some(chosen)
@@ -48,14 +49,14 @@ claim before Barrier.close(place, round, pairs) {
 }
 
 // Nobody is left behind before the deadline.
-claim before Barrier.close(place, round, pairs) {
+claim before Barrier.close(place, round, pairs, _) {
   closer.is_past_deadline(place, round) or every pair: Pair {
     if pair <= place.plan.ensemble.pairs { pairs.has(pair) }
   }
 }
 
 // The results are listed after the time is read, so that nobody who was in time is missed.
-claim before Barrier.close(_, _, _) {
+claim before Barrier.close(_, _, _, _) {
   after closer.time_left returned _ { Barrier.arrived called }
 }
 
@@ -100,9 +101,10 @@ type Command =
 Command is cli.Cli
 
 data Init {
-  pairs: Pair,     // how many pairs of members there are
-  quorum: Pair,    // how many complete pairs are enough after the deadline
-  deadline: Span,  // how long a round waits after its first result
+  pairs: Pair,          // how many pairs of members there are
+  quorum: Pair,         // how many complete pairs are enough after the deadline
+  deadline: Span,       // how long a round waits after its first result
+  aside_after: Count?,  // stop waiting for a pair that this many rounds in a row have left out
 } where quorum <= pairs, "--quorum is above --pairs"
 
 data Attend {
@@ -131,7 +133,8 @@ fn open_beside(folder: Path, out: Path) -> Barrier {
 
 fn init(folder: Path, state: Path?, options: Init) -> u8 {
   ensemble = Ensemble { pairs: options.pairs, quorum: options.quorum }
-  barrier.create(folder, Plan { ensemble, deadline_ms: options.deadline }, read_numbers(state))
+  plan = Plan { ensemble, deadline_ms: options.deadline, aside_after: options.aside_after }
+  barrier.create(folder, plan, read_numbers(state))
   0
 }
 
@@ -215,7 +218,8 @@ fn arrive(folder: Path, member: Member, round: Round, input: Path?, options: Att
 
 fn status(folder: Path) -> u8 {
   place = barrier.open(folder)
-  round = place.open_round()
+  roll = place.open_roll()
+  round = roll.round
   ensemble = place.plan.ensemble
   arrived = Set.of(place.arrived(round))
   clock = place.clock(round)
@@ -226,7 +230,15 @@ fn status(folder: Path) -> u8 {
 
   for pair in 1..=ensemble.pairs {
     for member in members.of_pairs([pair]) {
-      Console.print("{if arrived.has(member) { "arrived" } else { "missing" }} {member}")
+      word = if arrived.has(member) {
+        "arrived"
+      } else if roll.is_aside(pair) {
+        "aside"
+      } else {
+        "missing"
+      }
+
+      Console.print("{word} {member}")
     }
   }
 

@@ -1109,6 +1109,44 @@ test "a verdict that anyone has seen outlasts a power cut, even if its closer ne
   })
 }
 
+// Like `with_barrier`, but a pair is aside once this many rounds in a row have left it out.
+fn with_aside_after(count: Int, scene: fn()) {
+  with_machine(() => {
+    expect run_command("{init_run} --aside-after {count}") == CommandResult {}
+    scene()
+  })
+}
+
+// What `status` says of 3+ and 3-.
+fn third_pair() -> Text {
+  run_command("status run").stdout.lines().last_items(2).map(line => line.cut(' ').0).join(" ")
+}
+
+test "--aside-after is a whole number from 1, and part of the plan" with scenarios {
+  with_aside_after(2, () => {
+    expect run_command("{init_run} --aside-after 2") == CommandResult {}
+    expect run_command(init_run + each("", " --aside-after 3"))
+      == refused("that folder has a barrier with another plan or starting state")
+    for count in ["0", "-1", "1.5", "x"] {
+      expect run_command("{init_run} --aside-after {count}").exit_code == 2
+    }
+  })
+}
+
+test "a pair is aside once enough rounds have left it out, though they're cleared out"
+    with scenarios {
+  with_aside_after(
+    3,
+    () => for round in 1..=3 {
+      expect third_pair() == "missing missing"
+      close_with_two_pairs(round, "1 1")
+      io.remove("run/closed/{round - 1}")
+      io.remove_tree("run/rounds/{round}")
+      if round == 3 { expect third_pair() == "aside aside" }
+    },
+  )
+}
+
 // A plain model of `init_run`'s barrier, written from the rules, for members that don't wait.
 data ClosedRound { names: List<Text>, average: Int }
 

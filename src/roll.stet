@@ -1,0 +1,45 @@
+// The rules for which pairs are aside. They use no ports.
+import ./barrier { Round }
+import ./members { Pair }
+
+pub type Count = Int where it >= 1
+
+// A pair that the last `missed` rounds have all left out. `awaited` is the latest round that wasn't
+// to close at once without it.
+pub data Absence { missed: Count, awaited: Round }
+
+pub type Absences = Map<Pair, Absence>
+
+// Where the pairs stand in one round.
+pub data Roll { round: Round, aside_after: Count?, absences: Absences }
+
+// Returns a pair's absence if that has set it aside.
+pub fn Roll.if_aside(self, pair: Pair) -> Absence? {
+  absence = try @absences.get(pair)
+  if absence.missed >= (try @aside_after) and absence.awaited < @round { absence } else { none }
+}
+
+pub fn Roll.is_aside(self, pair: Pair) -> Bool { @if_aside(pair) is not none }
+
+pub fn Roll.aside(self) -> List<Pair> {
+  claim every pair: Pair { result.has(pair) == @is_aside(pair) }
+
+  @absences.keys().filter(pair => @is_aside(pair))
+}
+
+// Returns what the next round has to know, if this one keeps just these of the `pairs` pairs.
+pub fn Roll.absences_after(self, pairs: Pair, kept: [Pair]) -> Absences {
+  var absences = Absences()
+  if @aside_after is none { return absences }
+  is_kept = Set.of(kept)
+  for pair in 1..=pairs {
+    if not is_kept.has(pair) { absences[pair] = @absence_after(pair) }
+  }
+
+  absences
+}
+
+fn Roll.absence_after(self, pair: Pair) -> Absence {
+  missed = (@absences.get(pair)?.missed else 0) + 1
+  Absence { missed, awaited: @if_aside(pair)?.awaited else @round }
+}

@@ -1,0 +1,18 @@
+fn first_roll(aside_after: Count?) -> Roll { Roll { round: 1, aside_after, absences: Map() } }
+
+// Closes a round of three pairs, and returns the next one's roll.
+fn Roll.close(self, kept: [Pair]) -> Roll {
+  Roll { ..self, round: @round + 1, absences: @absences_after(3, kept) }
+}
+
+test "a pair is aside once enough rounds in a row have left it out" {
+  expect first_roll(1).aside() == []
+  expect first_roll(1).close([2]).aside() == [1, 3]
+  expect first_roll(2).close([1]).aside() == []
+  expect first_roll(2).close([1]).close([1, 2]).aside() == [3]
+  expect first_roll(2).close([1]).close([1, 3]).close([1]).aside() == [2]
+}
+
+test "without a count, nobody is aside and nothing is kept about it" {
+  expect first_roll(none).close([1]).close([1]).absences.is_empty()
+}
