@@ -58,6 +58,7 @@ pub type Refusal =
   | not_open(Round)
   | not_closed(Round)
   | not_restarted(Round)
+  | aside(Round)
   | other_result(Round)
 
 pub Refusal is Shown {
@@ -72,6 +73,8 @@ pub Refusal is Shown {
       :not_open(round) => "round {round} hasn't opened yet"
       :not_closed(round) => "round {round} hasn't closed"
       :not_restarted(round) => "this member was left behind, and has to join before round {round}"
+      :aside(round) =>
+        "this member was left behind and set aside, and has to join before round {round}"
       :other_result(round) => "this member has already left other numbers for round {round}"
     }
   }

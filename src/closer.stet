@@ -41,7 +41,7 @@ pub spec fn is_past_deadline(place: Barrier, round: Round) -> Bool {
 // Closes the round if that's due. `is_last` says that the waiter is about to give up.
 pub fn Closer.attempt(edit self, place: Barrier, is_last: Bool) -> Attempt {
   // The closing rule is told that time is up just when it is, no sooner and no later.
-  claim before closing.decide(_, _, is_overdue) {
+  claim before closing.decide(_, _, _, is_overdue) {
     is_overdue == is_past_deadline(place, old @opening.round)
   }
 
@@ -55,7 +55,8 @@ pub fn Closer.attempt(edit self, place: Barrier, is_last: Bool) -> Attempt {
   round = @opening.round
   left = time_left(place, round, Clock.monotonic() - @began)
   is_overdue = left <= 0s
-  if closing.decide(place.plan.ensemble, place.arrived(round), is_overdue) is some(pairs) {
+  arrived = place.arrived(round)
+  if closing.decide(place.plan.ensemble, arrived, @opening.aside(), is_overdue) is some(pairs) {
     // At the deadline every waiter gets here, and each would read every result. So one has the
     // turn, and each time that patience runs out there's a new turn for one more.
     since = @closable_since else Clock.monotonic()

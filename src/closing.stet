@@ -27,11 +27,20 @@ pub fn complete_pairs(ensemble: Ensemble, arrived: [Member]) -> List<Pair> {
   pairs
 }
 
-// Returns the pairs that the round may close with now, or none if it has to stay open.
-pub fn decide(ensemble: Ensemble, arrived: [Member], is_overdue: Bool) -> List<Pair>? {
+// Returns the pairs that the round may close with now, or none if it has to stay open. It doesn't
+// wait for the pairs that are `aside`.
+pub fn decide(
+  ensemble: Ensemble,
+  arrived: [Member],
+  aside: [Pair],
+  is_overdue: Bool,
+) -> List<Pair>? {
   claim (result is not none)
-    == (complete_pairs(ensemble, arrived).size
-      >= if is_overdue { ensemble.quorum } else { ensemble.pairs })
+    == (complete_pairs(ensemble, arrived).size >= ensemble.quorum
+      and (is_overdue or every pair: Pair {
+        if pair <= ensemble.pairs { is_complete(ensemble, arrived, pair) or aside.has(pair) }
+      }))
+
   claim if result is some(kept) {
     every pair: Pair { kept.has(pair) == is_complete(ensemble, arrived, pair) }
   }
@@ -45,12 +54,17 @@ pub fn decide(ensemble: Ensemble, arrived: [Member], is_overdue: Bool) -> List<P
 
   claim if result is some(kept) and not is_overdue {
     every pair: Pair {
-      if pair <= ensemble.pairs { kept.has(pair) }
+      if pair <= ensemble.pairs { kept.has(pair) or aside.has(pair) }
     }
   }
 
   complete = complete_pairs(ensemble, arrived)
-  proof pigeonhole_in_range(complete, pair => pair, 1, ensemble.pairs + 1)
-  needed = if is_overdue { ensemble.quorum } else { ensemble.pairs }
-  if complete.size >= needed { complete } else { none }
+  if complete.size < ensemble.quorum { return none }
+  if is_overdue { return complete }
+  settled = Set.of(complete + aside)
+  for pair in 1..=ensemble.pairs {
+    if not settled.has(pair) { return none }
+  }
+
+  complete
 }

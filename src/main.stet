@@ -42,17 +42,18 @@ claim never uses records.publish except [barrier.create, Barrier.publish]
 claim before Barrier.close(place, round, pairs, _) {
   last Barrier.arrived(_, listed_round) returned arrived
     and listed_round == round
-    and last closing.decide(ensemble, given, _) returned some(chosen)
+    and last closing.decide(ensemble, given, _, _) returned some(chosen)
     and ensemble == place.plan.ensemble
     and given == arrived
     and chosen == pairs
 }
 
-// Nobody is left behind before the deadline.
+// Before the deadline, nobody is left behind unless the closer found that pair aside.
 claim before Barrier.close(place, round, pairs, _) {
-  closer.is_past_deadline(place, round) or every pair: Pair {
-    if pair <= place.plan.ensemble.pairs { pairs.has(pair) }
-  }
+  closer.is_past_deadline(place, round)
+    or (last Barrier.opening_roll returned roll and roll.round == round and every pair: Pair {
+      if pair <= place.plan.ensemble.pairs { pairs.has(pair) or roll.is_aside(pair) }
+    })
 }
 
 // The results are listed after the time is read, so that nobody who was in time is missed.

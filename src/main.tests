@@ -1147,6 +1147,48 @@ test "a pair is aside once enough rounds have left it out, though they're cleare
   )
 }
 
+// Has pairs 1 and 2 close a round that doesn't wait for pair 3, with the numbers "N 0".
+fn close_at_once(round: Int) {
+  waiters = start_waiters("1+ 1- 2+ 2-", round, "{round} 0")
+  expect_ends(waiters, 0, "kept {round}\nmembers 1+ 1- 2+ 2-\nnext {round + 1}\n")
+}
+
+// Round 2 is open, and pair 3 is aside.
+fn with_pair_aside(scene: fn()) {
+  with_aside_after(1, () => {
+    close_without_waiting(1)
+    scene()
+  })
+}
+
+test "rounds don't wait for a pair that's aside" with scenarios {
+  with_pair_aside(() => for round in 2..=4 { close_at_once(round) })
+}
+
+test "they still wait for the others until the deadline" with scenarios {
+  with_machine(() => {
+    expect run_command("{init_run.replace("quorum 2", "quorum 1")} --aside-after 1").exit_code == 0
+    close_with_two_pairs(1, "1 1")
+    waiters = start_waiters("1+ 1- 2+", 2)
+    wait(10m - 1ms)
+    expect are_waiting(waiters)
+    expect_ends(waiters[..2], 0, "kept 2\nmembers 1+ 1-\nnext 3\n")
+  })
+}
+
+test "a member that's aside can't leave a result, even with a restart" with scenarios {
+  with_pair_aside(() => {
+    if each(false, true) {
+      write_file("run/rounds/2/3+.restart", `{"round":2,"member":"3+"}` + "\n")
+    }
+
+    before = files_in("run")
+    expect run_command(arrival("3+", 2, "900 900"))
+      == refused("this member was left behind and set aside, and has to join before round 2")
+    expect files_in("run") == before
+  })
+}
+
 // A plain model of `init_run`'s barrier, written from the rules, for members that don't wait.
 data ClosedRound { names: List<Text>, average: Int }
 

@@ -83,9 +83,11 @@ pub fn arrive(
     in_round(place, round, () => {
       enter(place, member, round, values)
       wait_for_verdict(place, round, edit timeout)
-    }) catch Refusal.not_restarted(_) {
-      // The note of its restart may have been removed along with the round's folder.
-      place.verdict(round) else fail Refusal.not_restarted(round)
+    }) catch Refusal(refusal) {
+      if refusal is not :not_restarted(_) | :aside(_) { fail refusal }
+
+      // The note of its restart or its recall may have been removed along with the round's folder.
+      place.verdict(round) else fail refusal
     }
   }
 
@@ -117,6 +119,8 @@ fn enter(place: Barrier, member: Member, round: Round, values: [Finite]) {
       and not previous.pairs.has(member.pair)
       and Barrier.was_restarted(round: round, member: member) returned false
   }
+
+  if place.opening_roll(round).is_aside(member.pair) { fail Refusal.aside(round) }
 
   // A member that was left behind can only have stale numbers until it has been restarted.
   if place.verdict_before(round) is some(previous) and not previous.keeps(member) {
