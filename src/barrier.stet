@@ -3,6 +3,7 @@
 //   start                 the plan, and the state that round 1 starts from
 //   rounds/7/3+.result    a member's numbers for round 7
 //   rounds/7/3+.restart   says that the member was given the state that round 7 starts from
+//   rounds/7/3.recall     says that the pair, which was aside, is called back to round 7
 //   rounds/7/clock        when the deadline began to run
 //   rounds/7/turn-0/      an empty folder, locked by a waiter that's working out the average
 //   closed/7              the pairs that round 7 closed with, their average, and who is absent
@@ -36,6 +37,9 @@ pub fn Verdict.keeps(self, member: Member) -> Bool { @pairs.has(member.pair) }
 data Label { round: Round, member: Member }
 Label is Json { is_saved = true }
 
+data Recall { round: Round, pair: Pair }
+Recall is Json { is_saved = true }
+
 data RoundClock { started: Moment }
 RoundClock is Json { is_saved = true }
 
@@ -53,7 +57,7 @@ pub type Refusal =
   | folder_in_use
   | other_barrier
   | no_numbers
-  | no_such_member(Member, pairs: Pair)
+  | no_such_pair(Pair, pairs: Pair)
   | wrong_size(found: Size, expected: Size)
   | not_open(Round)
   | not_closed(Round)
@@ -68,7 +72,7 @@ pub Refusal is Shown {
       :folder_in_use => "a new barrier needs an empty folder"
       :other_barrier => "that folder has a barrier with another plan or starting state"
       :no_numbers => "the starting state has no numbers"
-      :no_such_member(member, pairs) => "there's no pair {member.pair}: the last one is {pairs}"
+      :no_such_pair(pair, pairs) => "there's no pair {pair}: the last one is {pairs}"
       :wrong_size(found, expected) => "expected {expected} numbers, but found {found}"
       :not_open(round) => "round {round} hasn't opened yet"
       :not_closed(round) => "round {round} hasn't closed"
@@ -166,8 +170,8 @@ fn Barrier.publish<T: Json, E>(
   })
 }
 
-pub fn Barrier.check_member(self, member: Member) {
-  if not @plan.ensemble.has(member) { fail Refusal.no_such_member(member, @plan.ensemble.pairs) }
+pub fn Barrier.check_pair(self, pair: Pair) {
+  if not @plan.ensemble.has(pair) { fail Refusal.no_such_pair(pair, @plan.ensemble.pairs) }
 }
 
 pub fn Barrier.check_size(self, result: [Finite]) {
@@ -263,6 +267,25 @@ pub fn Barrier.was_restarted(self, round: Round, member: Member) -> Bool {
   record = records.open<Label>(@restart_file(round, member)) else return false
   if record.header != Label { round, member } { fail record.damaged() }
   true
+}
+
+// Calls a pair back to a round. That means nothing once the round has closed, as its verdict says
+// whether the closer saw it.
+pub fn Barrier.note_recall(self, round: Round, pair: Pair) {
+  io.make_folders(@round_folder(round))
+  file = Location { folder: @round_folder(round), name: "{pair}.recall" }
+  _ = @publish(file, round, Recall { round, pair }, _ => {})
+}
+
+// Brings a round's opening roll up to date with the pairs that have been called back since.
+pub fn Barrier.with_recalls(self, take roll: Roll) -> Roll {
+  if roll.aside().is_empty() { return roll }
+  names = io.list_names(@round_folder(roll.round)) catch io.Error { reason: :missing, .. } { [] }
+  for pair in names.filter_map(name => Pair.of(try (try name.strip_suffix(".recall")).to_int())) {
+    roll.recall(pair)
+  }
+
+  roll
 }
 
 fn Barrier.clock_file(self, round: Round) -> Location {
@@ -538,8 +561,8 @@ pub fn Barrier.opening_roll(self, round: Round) -> Roll {
   Roll { round, aside_after: @plan.aside_after, absences: previous?.absences else Map() }
 }
 
-// Returns where the pairs stand in the open round.
-pub fn Barrier.open_roll(self) -> Roll {
+// Returns where the pairs stood when the open round opened.
+pub fn Barrier.latest_opening_roll(self) -> Roll {
   loop {
     // If a verdict is removed meanwhile, there's a later one to go on from.
     roll = @opening_roll(@open_round()) catch VerdictRemoved(_) { continue }

@@ -56,21 +56,23 @@ pub fn Closer.attempt(edit self, place: Barrier, is_last: Bool) -> Attempt {
   left = time_left(place, round, Clock.monotonic() - @began)
   is_overdue = left <= 0s
   arrived = place.arrived(round)
-  if closing.decide(place.plan.ensemble, arrived, @opening.aside(), is_overdue) is some(pairs) {
+  roll = place.with_recalls(@opening)
+  if closing.decide(place.plan.ensemble, arrived, roll.aside(), is_overdue) is some(pairs) {
     // At the deadline every waiter gets here, and each would read every result. So one has the
     // turn, and each time that patience runs out there's a new turn for one more.
     since = @closable_since else Clock.monotonic()
     @closable_since = since
     turn = (Clock.monotonic() - since).ms() / patience.ms()
-    if place.with_turn(round, turn, () => close(place, @opening, pairs)) { return :closed }
+    if place.with_turn(round, turn, () => close(place, roll, pairs)) { return :closed }
 
     // Members that only wait briefly would otherwise never take over from a frozen one.
     if is_last {
-      close(place, @opening, pairs)
+      close(place, roll, pairs)
       return :closed
     }
-  } else if is_overdue {
-    return :stalled
+  } else {
+    @closable_since = none  // A recall can make a round wait again.
+    if is_overdue { return :stalled }
   }
 
   :retry(if is_overdue { forever } else { left })

@@ -4,7 +4,7 @@ import ./members { Member, Pair, minus, plus }
 // How many pairs there are, and how many of them are enough to close a round.
 pub data Ensemble { pairs: Pair, quorum: Pair } where quorum <= pairs
 
-pub fn Ensemble.has(self, member: Member) -> Bool { member.pair <= @pairs }
+pub fn Ensemble.has(self, pair: Pair) -> Bool { pair <= @pairs }
 
 // Whether both members of one of the ensemble's pairs have left a result.
 pub spec fn is_complete(ensemble: Ensemble, arrived: [Member], pair: Pair) -> Bool {

@@ -28,6 +28,7 @@ claim never uses records.publish except [
   barrier.create,
   Barrier.leave,
   Barrier.note_restart,
+  Barrier.note_recall,
   Barrier.start_clock,
   Barrier.close,
 ]
@@ -51,7 +52,7 @@ claim before Barrier.close(place, round, pairs, _) {
 // Before the deadline, nobody is left behind unless the closer found that pair aside.
 claim before Barrier.close(place, round, pairs, _) {
   closer.is_past_deadline(place, round)
-    or (last Barrier.opening_roll returned roll and roll.round == round and every pair: Pair {
+    or (last Barrier.with_recalls returned roll and roll.round == round and every pair: Pair {
       if pair <= place.plan.ensemble.pairs { pairs.has(pair) or roll.is_aside(pair) }
     })
 }
@@ -94,6 +95,8 @@ type Command =
   | join(folder: cli.File, member: Member, Attend)
   // leave a round's numbers, and wait for its average
   | arrive(folder: cli.File, member: Member, round: Round, result: cli.FileOrDash, Attend)
+  // call a pair that's aside back to the open round
+  | recall(folder: cli.File, pair: Pair)
   // say who the open round is waiting for
   | status(folder: cli.File)
   // print a closed round's members, and then its average
@@ -217,9 +220,14 @@ fn arrive(folder: Path, member: Member, round: Round, input: Path?, options: Att
   }
 }
 
+fn recall(folder: Path, pair: Pair) -> u8 {
+  Console.print("next {meeting.recall(barrier.open(folder), pair)}")
+  0
+}
+
 fn status(folder: Path) -> u8 {
   place = barrier.open(folder)
-  roll = place.open_roll()
+  roll = place.with_recalls(place.latest_opening_roll())
   round = roll.round
   ensemble = place.plan.ensemble
   arrived = Set.of(place.arrived(round))
@@ -261,6 +269,7 @@ fn run(command: Command) -> u8 {
     :arrive(folder, member, round, result, options) => {
       arrive(folder.path(), member, round, result.path(), options)
     }
+    :recall(folder, pair) => recall(folder.path(), pair)
     :status(folder) => status(folder.path())
     :show(folder, round) => show(folder.path(), round)
   }

@@ -1189,6 +1189,91 @@ test "a member that's aside can't leave a result, even with a restart" with scen
   })
 }
 
+test "recall changes nothing for a pair that isn't aside, and needs one of the barrier's"
+    with scenarios {
+  with_machine(() => {
+    expect run_command(init_run + each("", " --aside-after 2")) == CommandResult {}
+    close_without_waiting(1)
+    before = names_below("run")
+    expect run_command("recall run {each(1, 3)}") == CommandResult { stdout: "next 2\n" }
+    expect run_command("recall run 4") == refused("there's no pair 4: the last one is 3")
+    expect names_below("run") == before
+  })
+}
+
+test "a round waits for a pair that's recalled to it, even if it had begun without" with scenarios {
+  with_pair_aside(() => {
+    early = start_waiters("1+ 1- 2+", 2)
+    wait(1m)
+    for _ in 0..2 {
+      expect run_command("recall run 3") == CommandResult { stdout: "next 2\n" }
+    }
+
+    expect third_pair() == "missing missing"
+    waiters = early + start_waiters("2-", 2)
+    wait(1m)
+    expect are_waiting(waiters)
+
+    expect run_command(arrival("3+", 2, "900 900"))
+      == refused("this member was left behind, and has to join before round 2")
+    expect run_command("join run 3+ --out state") == CommandResult { stdout: exclusion(1, 2) }
+    expect run_command(arrival("3-", 1, "9 9"))
+      == CommandResult { exit_code: 3, stdout: exclusion(1, 2) }
+    all = waiters + start_waiters("3+ 3-", 2)
+    expect_ends(all, 0, "kept 2\nmembers 1+ 1- 2+ 2- 3+ 3-\nnext 3\n")
+    expect third_pair() == "missing missing"
+  })
+}
+
+test "a recalled pair that's left out is aside again at once" with scenarios {
+  with_aside_after(2, () => {
+    for round in 1..=2 { close_without_waiting(round) }
+    expect run_command("recall run 3").stdout == "next 3\n"
+    close_without_waiting(3)
+    expect third_pair() == "aside aside"
+    close_at_once(4)
+  })
+}
+
+test "a recall names the round that waits for the pair, whenever others close and are cleared out"
+    with scenarios {
+  with_pair_aside(() => {
+    step = each(1..=70)
+    (ran, others) = sim.pause_at_file_operation(
+      step,
+      1h,
+      () => run_command("recall run 3"),
+      _ => {
+        for round in 2..=3 { close_however(round) }
+        for round in 1..=2 { clear_out(round) }
+      },
+    )
+
+    if step == 70 { expect others is none }  // So no step was left out.
+    if others is none or ran.stdout == "next 4\n" {
+      expect ran == CommandResult { stdout: if others is none { "next 2\n" } else { "next 4\n" } }
+      expect third_pair() == "missing missing"
+    } else {
+      expect ran == CommandResult { stdout: "next 2\n" } and third_pair() == "aside aside"
+    }
+  })
+}
+
+// Like `close_without_waiting`, whether or not the round waits for pair 3.
+fn close_however(round: Int) {
+  for name in "1+ 1- 2+ 2-".words() {
+    expect run_command(arrival(name, round, "{round} 0") + " --timeout 0s").exit_code is 0 | 4
+  }
+
+  move_clock(10m)
+  expect run_command("join run 1+ --out state1+ --timeout 0s").stdout.starts_with("kept {round}\n")
+}
+
+fn clear_out(round: Int) {
+  io.remove("run/closed/{round}")
+  io.remove_tree("run/rounds/{round}")
+}
+
 // A plain model of `init_run`'s barrier, written from the rules, for members that don't wait.
 data ClosedRound { names: List<Text>, average: Int }
 

@@ -3,7 +3,7 @@ import io
 import ./barrier { Barrier, Glance, Refusal, Round, Verdict, VerdictRemoved }
 import ./bell { Bell }
 import ./closer { Closer }
-import ./members { Member }
+import ./members { Member, Pair }
 import ./numbers { Finite }
 
 const poll_interval = 500ms
@@ -74,7 +74,7 @@ pub fn arrive(
       and Barrier.was_restarted(round: round, member: member) returned false
   }
 
-  place.check_member(member)
+  place.check_pair(member.pair)
   place.check_size(values)
   verdict = if place.verdict(round) is some(earlier) {
     place.check_same_result(round, member, values)
@@ -120,7 +120,8 @@ fn enter(place: Barrier, member: Member, round: Round, values: [Finite]) {
       and Barrier.was_restarted(round: round, member: member) returned false
   }
 
-  if place.opening_roll(round).is_aside(member.pair) { fail Refusal.aside(round) }
+  roll = place.with_recalls(place.opening_roll(round))
+  if roll.is_aside(member.pair) { fail Refusal.aside(round) }
 
   // A member that was left behind can only have stale numbers until it has been restarted.
   if place.verdict_before(round) is some(previous) and not previous.keeps(member) {
@@ -142,7 +143,7 @@ pub fn join(place: Barrier, member: Member, edit timeout: Timeout) -> Outcome {
     }
   }
 
-  place.check_member(member)
+  place.check_pair(member.pair)
   round = place.open_round()
   if place.arrived(round).has(member) {
     _ = in_round(place, round, () => wait_for_verdict(place, round, edit timeout))
@@ -151,6 +152,30 @@ pub fn join(place: Barrier, member: Member, edit timeout: Timeout) -> Outcome {
   // Even if no result was found, that may be because the round closed and its folder was removed.
   next = place.open_round()
   Outcome { verdict: place.verdict_before(next), next }
+}
+
+// Calls a pair back to the open round, if it's aside, and returns that round.
+pub fn recall(place: Barrier, pair: Pair) -> Round {
+  place.check_pair(pair)
+  loop {
+    // A recall that's there already is noted again, since its writer may have died before it
+    // synced.
+    opening = place.latest_opening_roll()
+    if opening.is_aside(pair) {
+      unless_closed(place, opening.round, () => place.note_recall(opening.round, pair))
+    }
+
+    if not place.has_closed(opening.round) { return opening.round }
+  }
+}
+
+// Like `in_round`, for work that's of no use once the round has closed.
+fn unless_closed<E>(place: Barrier, round: Round, work: fn() fails E | io.Error | VerdictRemoved) {
+  (work() catch io.Error(cause) {
+    if cause.reason is not :missing or not place.has_closed(round) { fail cause }
+  }) catch VerdictRemoved(cause) {
+    if not place.has_closed(round) { fail cause }
+  }
 }
 
 // Gives a member the state to go on from. If it was left behind, that lets it in again.

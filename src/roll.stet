@@ -27,6 +27,11 @@ pub fn Roll.aside(self) -> List<Pair> {
   @absences.keys().filter(pair => @is_aside(pair))
 }
 
+// Calls a pair back to this round, if it's aside.
+pub fn Roll.recall(edit self, pair: Pair) {
+  if @if_aside(pair) is some(absence) { @absences[pair] = Absence { ..absence, awaited: @round } }
+}
+
 // Returns what the next round has to know, if this one keeps just these of the `pairs` pairs.
 pub fn Roll.absences_after(self, pairs: Pair, kept: [Pair]) -> Absences {
   var absences = Absences()

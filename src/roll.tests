@@ -16,3 +16,11 @@ test "a pair is aside once enough rounds in a row have left it out" {
 test "without a count, nobody is aside and nothing is kept about it" {
   expect first_roll(none).close([1]).close([1]).absences.is_empty()
 }
+
+test "a recall lasts for one round, and a pair that's kept starts afresh" {
+  var roll = first_roll(2).close([1]).close([1])
+  for pair in [1, 3, 4] { roll.recall(pair) }
+  expect roll.aside() == [2]
+  expect roll.close([1]).aside() == [2, 3]
+  expect roll.close([1, 3]).close([1]).aside() == [2]
+}
