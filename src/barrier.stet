@@ -7,6 +7,7 @@
 //   rounds/7/clock        when the deadline began to run
 //   rounds/7/turn-0/      an empty folder, locked by a waiter that's working out the average
 //   closed/7              the pairs that round 7 closed with, their average, and who is absent
+//   bookings/3+.after-5   says that the member is ready, and was last waited for in round 5
 //
 // A round is closed once it or any later round has a record in closed/, since the operator may
 // remove all but the latest. Only one can ever be published for a round, and every member takes the
@@ -20,7 +21,7 @@ import ./closing { Ensemble }
 import ./members { Member, Pair }
 import ./numbers { Finite }
 import ./records { Location, Record }
-import ./roll { Absences, Count, Roll }
+import ./roll { Absence, Absences, Count, Roll }
 
 pub type Round = Int where it >= 1
 
@@ -156,7 +157,7 @@ pub fn Barrier.check_current(self) {
 fn Barrier.publish<T: Json, E>(
   self,
   at: Location,
-  round: Round,
+  drafts: Path,
   header: T,
   fill: fn(fn([Finite]) fails io.Error) fails E | io.Error,
 ) -> Bool {
@@ -164,7 +165,7 @@ fn Barrier.publish<T: Json, E>(
     after io.Folder.open_to_edit returned _ { Barrier.check_current returned _ }
   }
 
-  records.publish(at, @round_folder(round), header, add => {
+  records.publish(at, drafts, header, add => {
     @check_current()
     fill(add)
   })
@@ -211,7 +212,7 @@ pub fn Barrier.leave(self, round: Round, member: Member, values: [Finite]) {
 
   io.make_folders(@round_folder(round))
   label = Label { round, member }
-  if not @publish(@result_file(round, member), round, label, add => add(values)) {
+  if not @publish(@result_file(round, member), @round_folder(round), label, add => add(values)) {
     @check_same_result(round, member, values)
   }
 }
@@ -248,7 +249,7 @@ pub fn Barrier.note_restart(self, round: Round, member: Member) {
   }
 
   io.make_folders(@round_folder(round))
-  _ = @publish(@restart_file(round, member), round, Label { round, member }, _ => {})
+  _ = @publish(@restart_file(round, member), @round_folder(round), Label { round, member }, _ => {})
 }
 
 pub fn Barrier.was_restarted(self, round: Round, member: Member) -> Bool {
@@ -274,11 +275,12 @@ pub fn Barrier.was_restarted(self, round: Round, member: Member) -> Bool {
 pub fn Barrier.note_recall(self, round: Round, pair: Pair) {
   io.make_folders(@round_folder(round))
   file = Location { folder: @round_folder(round), name: "{pair}.recall" }
-  _ = @publish(file, round, Recall { round, pair }, _ => {})
+  _ = @publish(file, file.folder, Recall { round, pair }, _ => {})
 }
 
 // Brings a round's opening roll up to date with the pairs that have been called back since.
-pub fn Barrier.with_recalls(self, take roll: Roll) -> Roll {
+pub fn Barrier.with_recalls(self, opening: Roll) -> Roll {
+  var roll = copy opening
   if roll.aside().is_empty() { return roll }
   names = io.list_names(@round_folder(roll.round)) catch io.Error { reason: :missing, .. } { [] }
   for pair in names.filter_map(name => Pair.of(try (try name.strip_suffix(".recall")).to_int())) {
@@ -286,6 +288,25 @@ pub fn Barrier.with_recalls(self, take roll: Roll) -> Roll {
   }
 
   roll
+}
+
+// Bookings outlast rounds, so they and their drafts are kept apart from all that's cleared out.
+fn Barrier.booking_file(self, member: Member, absence: Absence) -> Location {
+  Location { folder: "{@top}/bookings", name: "{member}.after-{absence.awaited}" }
+}
+
+// Notes that a member whose pair is aside is ready to be called back.
+pub fn Barrier.book(self, member: Member, absence: Absence) {
+  file = @booking_file(member, absence)
+  io.make_folders(file.folder)
+  _ = @publish(file, file.folder, Label { round: absence.awaited, member }, _ => {})
+}
+
+// Lists the members that are aside and booked.
+pub fn Barrier.booked(self, roll: Roll) -> List<Member> {
+  members.of_pairs(roll.aside()).filter(member => {
+    roll.if_aside(member.pair) is some(absence) and io.exists(@booking_file(member, absence).path())
+  })
 }
 
 fn Barrier.clock_file(self, round: Round) -> Location {
@@ -312,7 +333,12 @@ pub fn Barrier.start_clock(self, round: Round) {
   }
 
   if @clock(round) is not none { return }
-  _ = @publish(@clock_file(round), round, RoundClock { started: Clock.now() }, _ => {})
+  _ = @publish(
+    @clock_file(round),
+    @round_folder(round),
+    RoundClock { started: Clock.now() },
+    _ => {},
+  )
 }
 
 // Calls `work` and returns true, unless another waiter has this turn. The kernel frees the turn of
@@ -378,7 +404,7 @@ pub fn Barrier.close(self, round: Round, pairs: [Pair], absences: Absences) {
 
   if round > 1 { @discard_drafts(round - 1) }
   verdict = Verdict { round, pairs: copy pairs, absences }
-  _ = @publish(@verdict_file(round), round, verdict, add => {
+  _ = @publish(@verdict_file(round), @round_folder(round), verdict, add => {
     for index in 0..records.block_count(@size) {
       if io.exists(@verdict_file(round).path()) { fail Overtaken {} }
       add(@average_block(round, pairs, index))

@@ -79,7 +79,8 @@ pub fn Closer.attempt(edit self, place: Barrier, is_last: Bool) -> Attempt {
 }
 
 fn close(place: Barrier, roll: Roll, pairs: [Pair]) {
-  place.close(roll.round, pairs, roll.absences_after(place.plan.ensemble.pairs, pairs))
+  absences = roll.absences_after(place.plan.ensemble.pairs, pairs, place.booked(roll))
+  place.close(roll.round, pairs, absences)
 }
 
 // The wall clock can be set back, but a member that has itself waited out the deadline knows that

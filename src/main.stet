@@ -29,6 +29,7 @@ claim never uses records.publish except [
   Barrier.leave,
   Barrier.note_restart,
   Barrier.note_recall,
+  Barrier.book,
   Barrier.start_clock,
   Barrier.close,
 ]
@@ -85,7 +86,7 @@ claim before Barrier.note_restart(place, round, _) {
 }
 
 const excluded_code: u8 = 3
-const still_open_code: u8 = 4
+const timeout_code: u8 = 4
 
 // A repeating barrier in a folder, at which paired copies of a model average their numbers.
 type Command =
@@ -231,6 +232,7 @@ fn status(folder: Path) -> u8 {
   round = roll.round
   ensemble = place.plan.ensemble
   arrived = Set.of(place.arrived(round))
+  booked = Set.of(place.booked(roll))
   clock = place.clock(round)
   place.check_current()
   Console.print("round {round}")
@@ -241,6 +243,8 @@ fn status(folder: Path) -> u8 {
     for member in members.of_pairs([pair]) {
       word = if arrived.has(member) {
         "arrived"
+      } else if booked.has(member) {
+        "booked"
       } else if roll.is_aside(pair) {
         "aside"
       } else {
@@ -278,6 +282,7 @@ fn run(command: Command) -> u8 {
 fn main() -> u8 {
   command = cli.read<Command>("meet") catch e { return cli.report(e) }
   run(command) catch e {
-    io.report(if e is meeting.StillOpen(_) { still_open_code } else { 1 }, "meet: {e}")
+    is_timeout = e is meeting.StillOpen(_) | meeting.StillAside(_)
+    io.report(if is_timeout { timeout_code } else { 1 }, "meet: {e}")
   }
 }

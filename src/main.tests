@@ -1274,6 +1274,125 @@ fn clear_out(round: Int) {
   io.remove_tree("run/rounds/{round}")
 }
 
+const booking_notice = "meet: pair 3 is aside, so this member is booked to be called back\n"
+
+const still_aside = CommandResult {
+  exit_code: 4,
+  stderr: booking_notice + "meet: pair 3 is still aside, and this member stays booked\n",
+}
+
+fn book(names: Str) {
+  for name in names.words() {
+    expect run_command("join run {name} --out state{name} --timeout 0s") == still_aside
+  }
+}
+
+test "members that are aside wait, and come back when the others start a cycle" with scenarios {
+  with_pair_aside(() => {
+    arriving = start_command(arrival("3+", 1, "900 900"))
+    for round in 2..=3 { close_at_once(round) }
+    joining = start_command("join run 3- --out state3-")
+    wait(1h)
+    expect are_waiting([arriving, joining]) and third_pair() == "booked booked"
+    expect arriving.stderr() == booking_notice and joining.stderr() == booking_notice
+    expect not run_command("status run").stdout.contains("deadline")
+
+    close_at_once(4)
+    expect_ends([arriving], 3, exclusion(1, 5))
+    expect_ends([joining], 0, exclusion(4, 5))
+    expect read_file("state3+") == "4\n0\n" and read_file("state3-") == "4\n0\n"
+    expect_ends(
+      start_waiters("1+ 1- 2+ 2- 3+ 3-", 5),
+      0,
+      "kept 5\nmembers 1+ 1- 2+ 2- 3+ 3-\nnext 6\n",
+    )
+  })
+}
+
+test "a waiter in the round that sets its pair aside is booked, and has one timeout"
+    with scenarios {
+  with_aside_after(1, () => {
+    arriving = start_command(arrival("3+", 1, "900 900") + " --timeout 15m")
+    wait(1s)
+    joining = start_command("join run 3+ --out state3+ --timeout 899s")
+    close_with_two_pairs(1, "1 1")
+    wait(5m - 2s)
+    expect are_waiting([arriving, joining]) and third_pair() == "booked aside"
+    wait(1s)
+    expect_ends([arriving, joining], 4, "")
+    expect arriving.stderr() == still_aside.stderr and read_file("state3+") is none
+  })
+}
+
+test "a booking outlasts its command and any clearing out, until a call back uses it up"
+    with scenarios {
+  with_pair_aside(() => {
+    book("3+")
+    for round in 2..=4 {
+      close_at_once(round)
+      clear_out(round - 1)
+      io.remove_tree("run/rounds/{round}")
+      expect third_pair() == "booked aside"
+    }
+
+    if each(false, true) {
+      book("3-")
+      close_at_once(5)
+    } else {
+      close_at_once(5)
+      expect run_command("recall run 3").stdout == "next 6\n"
+    }
+
+    clear_out(4)
+    expect third_pair() == "missing missing"
+    close_without_waiting(6)
+    clear_out(5)
+    io.remove_tree("run/rounds/6")
+    expect third_pair() == "aside aside"
+    book("3-")
+    close_at_once(7)
+    expect third_pair() == "aside booked"
+  })
+}
+
+test "a recall answers a booked waiter, and one that slept through it books again" with scenarios {
+  with_pair_aside(() => {
+    awake = start_command(arrival("3+", 1, "900 900"))
+    asleep = start_command(arrival("3-", 1, "900 900"))
+    wait(1s + 100ms)
+    asleep.signal(:stop)
+    expect run_command("recall run 3").stdout == "next 2\n"
+    expect_ends([awake], 3, exclusion(1, 2))
+    expect read_file("state3+") == "1\n0\n"
+
+    close_without_waiting(2)
+    asleep.signal(:cont)
+    wait(1s)
+    expect are_waiting([asleep]) and third_pair() == "aside booked"
+  })
+}
+
+test "a booked arrive is refused once its verdict has gone, and a join waits on" with scenarios {
+  with_pair_aside(() => {
+    arriving = start_command(arrival("3+", 1, "900 900"))
+    joining = start_command("join run 3+ --out state")
+    close_at_once(2)
+    wait(1s + 100ms)
+    is_suspended = each(false, true)
+    if is_suspended { arriving.signal(:stop) }
+    clear_out(1)
+    if not is_suspended { expect_ends([arriving], 1, "") }
+    expect run_command(arrival("3-", 1, "900 900")) == removed(1)
+    expect are_waiting([joining]) and third_pair() == "booked aside"
+
+    expect run_command("recall run 3").stdout == "next 3\n"
+    if is_suspended { arriving.signal(:cont) }
+    expect_ends([arriving], 1, "")
+    expect arriving.stderr() == booking_notice + removed(1).stderr and read_file("state3+") is none
+    expect_ends([joining], 0, exclusion(2, 3))
+  })
+}
+
 // A plain model of `init_run`'s barrier, written from the rules, for members that don't wait.
 data ClosedRound { names: List<Text>, average: Int }
 

@@ -5,6 +5,7 @@ import ./bell { Bell }
 import ./closer { Closer }
 import ./members { Member, Pair }
 import ./numbers { Finite }
+import ./roll { Roll }
 
 const poll_interval = 500ms
 
@@ -23,6 +24,13 @@ pub StillOpen is Shown {
   }
 }
 
+// The member gave up waiting to be called back.
+pub data StillAside { pair: Pair }
+
+pub StillAside is Shown {
+  fn text(self) -> LogLine { "pair {@pair} is still aside, and this member stays booked" }
+}
+
 // How long a command may wait in all, counted from when it first begins to.
 pub type Timeout { limit: Duration, began: MonotonicTime? }
 
@@ -35,7 +43,8 @@ fn Timeout.left(edit self) -> Duration {
   @limit - (now - began)
 }
 
-// Leaves a member's result, unless the round has closed, and waits for the round's verdict.
+// Leaves a member's result, unless the round has closed, and waits for the round's verdict. If
+// that leaves the member out and its pair is aside, it then waits to be called back.
 pub fn arrive(
   place: Barrier,
   member: Member,
@@ -50,7 +59,7 @@ pub fn arrive(
 
   // What it hears is the round's saved verdict, and not its own idea of who arrived.
   claim if succeeds {
-    last Barrier.verdict(_, asked) returned saved and asked == round and result.verdict == saved
+    any Barrier.verdict(_, asked) returned saved { asked == round and result.verdict == saved }
   }
 
   // A survivor goes on from that round's average.
@@ -94,7 +103,7 @@ pub fn arrive(
   if verdict.keeps(member) { return Outcome { verdict, next: round + 1 } }
 
   // The others may be several rounds ahead by now.
-  Outcome { verdict, next: max(place.open_round(), round + 1) }
+  Outcome { verdict, next: max(wait_while_aside(place, member, round, edit timeout), round + 1) }
 }
 
 // Runs work that needs a round's folder and the verdict before it. The operator may remove either
@@ -132,7 +141,8 @@ fn enter(place: Barrier, member: Member, round: Round, values: [Finite]) {
 }
 
 // Finds the round that a member should work on, when it starts or has lost its place. If the open
-// round has its result already, that means waiting for the round to close.
+// round has its result already, that means waiting for the round to close. If its pair is aside,
+// it means waiting to be called back.
 pub fn join(place: Barrier, member: Member, edit timeout: Timeout) -> Outcome {
   // It hears the saved verdict of the round before the one that it's sent to.
   claim if succeeds {
@@ -150,7 +160,7 @@ pub fn join(place: Barrier, member: Member, edit timeout: Timeout) -> Outcome {
   }
 
   // Even if no result was found, that may be because the round closed and its folder was removed.
-  next = place.open_round()
+  next = wait_while_aside(place, member, none, edit timeout)
   Outcome { verdict: place.verdict_before(next), next }
 }
 
@@ -223,6 +233,66 @@ fn wait_for_verdict(place: Barrier, round: Round, edit timeout: Timeout) -> Verd
 
     if left <= 0s { fail StillOpen { round } }
     lookout.wait(pause)
+  }
+}
+
+// Returns the open round, once the member's pair isn't aside. Until then it keeps the member
+// booked. `own_round` is the one that an `arrive` has to report on, so it fails if that verdict is
+// removed.
+fn wait_while_aside(
+  place: Barrier,
+  member: Member,
+  own_round: Round?,
+  edit timeout: Timeout,
+) -> Round {
+  var booked_after: Round? = none, is_out_of_time = false
+  loop {
+    roll = place.with_recalls(place.latest_opening_roll())
+    if booked_after is not none { check_verdict(place, own_round) }
+    absence = roll.if_aside(member.pair) else return roll.round
+
+    // A booking is used up even if the member slept through the round that it was called back to.
+    if booked_after != absence.awaited {
+      place.book(member, absence)
+      Log.line("meet: pair {member.pair} is aside, so this member is booked to be called back")
+      booked_after = absence.awaited
+      continue
+    }
+
+    if is_out_of_time { fail StillAside { pair: member.pair } }
+    unless_closed(
+      place,
+      roll.round,
+      () => wait_as_booked(place, member.pair, roll, own_round, edit timeout),
+    )
+    is_out_of_time = timeout.left() <= 0s
+  }
+}
+
+fn check_verdict(place: Barrier, own_round: Round?) {
+  if own_round is some(round) { _ = place.verdict(round) }
+}
+
+// Waits until a round closes, the pair is called back to it or the time is up.
+fn wait_as_booked(
+  place: Barrier,
+  pair: Pair,
+  roll: Roll,
+  own_round: Round?,
+  edit timeout: Timeout,
+) {
+  round = roll.round
+  var lookout = Lookout.on(place, round)
+  loop {
+    if lookout.sees_change(place) {
+      check_verdict(place, own_round)
+      if place.has_closed(round) { return }
+    }
+
+    if not place.with_recalls(roll).is_aside(pair) { return }
+    left = timeout.left()
+    if left <= 0s { return }
+    lookout.wait(left)
   }
 }
 

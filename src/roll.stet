@@ -1,11 +1,12 @@
 // The rules for which pairs are aside. They use no ports.
 import ./barrier { Round }
-import ./members { Pair }
+import ./members { Member, Pair, minus, plus }
 
 pub type Count = Int where it >= 1
 
 // A pair that the last `missed` rounds have all left out. `awaited` is the latest round that wasn't
-// to close at once without it.
+// to close at once without it. Bookings are filed under that round, so calling the pair back uses
+// them up.
 pub data Absence { missed: Count, awaited: Round }
 
 pub type Absences = Map<Pair, Absence>
@@ -33,18 +34,21 @@ pub fn Roll.recall(edit self, pair: Pair) {
 }
 
 // Returns what the next round has to know, if this one keeps just these of the `pairs` pairs.
-pub fn Roll.absences_after(self, pairs: Pair, kept: [Pair]) -> Absences {
+// A pair that's aside is called back to that round if both of its members are `booked`.
+pub fn Roll.absences_after(self, pairs: Pair, kept: [Pair], booked: [Member]) -> Absences {
   var absences = Absences()
   if @aside_after is none { return absences }
-  is_kept = Set.of(kept)
+  (kept_pairs, bookings) = (Set.of(kept), Set.of(booked))
   for pair in 1..=pairs {
-    if not is_kept.has(pair) { absences[pair] = @absence_after(pair) }
+    is_ready = bookings.has(plus(pair)) and bookings.has(minus(pair))
+    if not kept_pairs.has(pair) { absences[pair] = @absence_after(pair, is_ready) }
   }
 
   absences
 }
 
-fn Roll.absence_after(self, pair: Pair) -> Absence {
+fn Roll.absence_after(self, pair: Pair, is_ready: Bool) -> Absence {
   missed = (@absences.get(pair)?.missed else 0) + 1
-  Absence { missed, awaited: @if_aside(pair)?.awaited else @round }
+  absence = @if_aside(pair) else return Absence { missed, awaited: @round }
+  Absence { missed, awaited: if is_ready { @round + 1 } else { absence.awaited } }
 }

@@ -1,8 +1,8 @@
 fn first_roll(aside_after: Count?) -> Roll { Roll { round: 1, aside_after, absences: Map() } }
 
 // Closes a round of three pairs, and returns the next one's roll.
-fn Roll.close(self, kept: [Pair]) -> Roll {
-  Roll { ..self, round: @round + 1, absences: @absences_after(3, kept) }
+fn Roll.close(self, kept: [Pair], booked: [Member] = []) -> Roll {
+  Roll { ..self, round: @round + 1, absences: @absences_after(3, kept, booked) }
 }
 
 test "a pair is aside once enough rounds in a row have left it out" {
@@ -23,4 +23,11 @@ test "a recall lasts for one round, and a pair that's kept starts afresh" {
   expect roll.aside() == [2]
   expect roll.close([1]).aside() == [2, 3]
   expect roll.close([1, 3]).close([1]).aside() == [2]
+}
+
+test "a pair that's aside is called back by two bookings, for one round" {
+  roll = first_roll(1).close([1])
+  expect roll.close([1], [plus(2), plus(2), minus(3)]).aside() == [2, 3]
+  expect roll.close([1], [minus(3), plus(2), plus(3)]).aside() == [2]
+  expect roll.close([1], [minus(3), plus(3)]).close([1]).aside() == [2, 3]
 }
