@@ -1393,6 +1393,100 @@ test "a booked arrive is refused once its verdict has gone, and a join waits on"
   })
 }
 
+// Leaves these members' results in a round that stays open, with nobody waiting.
+fn leave(names: Str, round: Int) {
+  for name in names.words() {
+    expect run_command(arrival(name, round, "{round} 0") + " --timeout 0s").exit_code == 4
+  }
+}
+
+test "a booked waiter closes a round at its deadline, which runs from its first result"
+    with scenarios {
+  with_machine(() => {
+    expect run_command("{init_run.replace("quorum 2", "quorum 1")} --aside-after 1").exit_code == 0
+    close_without_waiting(1)
+    waiters = start_waiters("3+ 3-", 1)
+    wait(24h)
+    leave("1+ 1- 2+", 2)
+    wait(10m - 1s)
+    expect are_waiting(waiters) and run_command("show run 2").exit_code == 1
+    expect_ends(waiters, 3, exclusion(1, 3))
+    expect run_command("show run 2").stdout == "members 1+ 1-\n2\n0\n"
+  })
+}
+
+test "a member is booked before it closes a round, so its booking counts" with scenarios {
+  with_pair_aside(() => {
+    book("3+")
+    for name in "1+ 1- 2+ 2-".words() { plant_result(name, 2) }
+    expect run_command("join run 3- --out state --timeout 0s")
+      == CommandResult { stdout: exclusion(2, 3), stderr: booking_notice }
+  })
+}
+
+// Leaves a result as a member does that's killed before it starts the round's clock.
+fn plant_result(name: Str, round: Int, numbers: Str = "@@@@@@@@@@@@@@@@") {
+  header = json.object().put("round", round).text("member", name).finish()
+  write_file("run/rounds/{round}/{name}.result", "{header}\n{numbers}")
+}
+
+test "a booked member calls its pair back to a round that has stalled" with scenarios {
+  with_pair_aside(() => {
+    waiter = start_command(arrival("3+", 1, "900 900"))
+    wait(1h)
+    if each(false, true) { leave("1+", 2) } else { plant_result("1+", 2) }
+    wait(10m - 1s)
+    expect are_waiting([waiter]) and third_pair() == "booked aside"
+    wait(1s)
+    expect_ends([waiter], 3, exclusion(1, 2))
+    expect run_command("join run 3- --out state3-") == CommandResult { stdout: exclusion(1, 2) }
+
+    waiters = start_waiters("3+ 3- 1-", 2)
+    wait(10m)
+    expect_ends(waiters, 0, "kept 2\nmembers 1+ 1- 3+ 3-\nnext 3\n")
+  })
+}
+
+test "so does one that comes to it and doesn't wait, but not for another pair" with scenarios {
+  with_machine(() => {
+    expect run_command("{init_run.replace("pairs 3", "pairs 4")} --aside-after 1").exit_code == 0
+    close_without_waiting(1)
+    expect run_command("join run 4+ --out state4+ --timeout 0s").exit_code == 4
+    leave("1+ 1- 2+", 2)
+    wait(10m)
+    ran = run_command("join run 3- --out state --timeout 0s")
+    expect ran.exit_code == 0 and ran.stdout == exclusion(1, 2) and read_file("state") == "1\n0\n"
+    expect run_command("status run").stdout.ends_with("missing 3-\nbooked 4+\naside 4-\n")
+  })
+}
+
+test "a pair is set aside, booked and called back, from results that were left by hand"
+    with scenarios {
+  with_machine(() => {
+    init = "init run - --pairs 3 --quorum 2 --deadline 2s --aside-after 1"
+    expect run_command(init, input: "280\n") == CommandResult {}
+    for name in "1+ 1- 2+ 2-".words() { plant_result(name, 1, "@@@@@@@@") }
+    expect run_command(arrival("3+", 1, "8") + " --timeout 4s") == still_aside
+    expect run_command("status run").stdout
+      == "round 2\nquorum 2 of 3\nmissing 1+\nmissing 1-\nmissing 2+\nmissing 2-\nbooked 3+\naside 3-\n"
+    book("3-")
+
+    for name in "1+ 1- 2+".words() { plant_result(name, 2, "@@@@@@@@") }
+    expect run_command(arrival("2-", 2, "32") + " --timeout 0s")
+      == CommandResult { stdout: "kept 2\nmembers 1+ 1- 2+ 2-\nnext 3\n" }
+    expect run_command(arrival("3+", 1, "8") + " --timeout 0s")
+      == CommandResult { exit_code: 3, stdout: exclusion(1, 3) }
+
+    for name in "1+ 1- 2+".words() { plant_result(name, 3, "@@@@@@@@") }
+    expect run_command(arrival("2-", 3, "32") + " --timeout 0s") == CommandResult {
+      exit_code: 4,
+      stderr: "meet: round 3 is still open, and this member's result stays in it\n",
+    }
+
+    expect run_command("recall run 3") == CommandResult { stdout: "next 3\n" }
+  })
+}
+
 // A plain model of `init_run`'s barrier, written from the rules, for members that don't wait.
 data ClosedRound { names: List<Text>, average: Int }
 

@@ -273,7 +273,8 @@ fn check_verdict(place: Barrier, own_round: Round?) {
   if own_round is some(round) { _ = place.verdict(round) }
 }
 
-// Waits until a round closes, the pair is called back to it or the time is up.
+// Waits until a round closes, the pair is called back to it or the time is up. Once the round's
+// deadline is running, the member closes it like any other waiter.
 fn wait_as_booked(
   place: Barrier,
   pair: Pair,
@@ -282,7 +283,7 @@ fn wait_as_booked(
   edit timeout: Timeout,
 ) {
   round = roll.round
-  var lookout = Lookout.on(place, round)
+  var lookout = Lookout.on(place, round), closer: Closer? = none
   loop {
     if lookout.sees_change(place) {
       check_verdict(place, own_round)
@@ -290,9 +291,22 @@ fn wait_as_booked(
     }
 
     if not place.with_recalls(roll).is_aside(pair) { return }
+    if closer is none and (place.arrived(round).size > 0 or place.clock(round) is not none) {
+      closer = Closer.begin(place, round)
+    }
+
     left = timeout.left()
+    var pause = left
+    if edit closer is some(begun) {
+      match begun.attempt(place, left <= 0s) {
+        :closed => return
+        :retry(longest_pause) => pause = min(pause, longest_pause)
+        :stalled => return place.note_recall(round, pair)
+      }
+    }
+
     if left <= 0s { return }
-    lookout.wait(left)
+    lookout.wait(pause)
   }
 }
 
