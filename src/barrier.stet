@@ -298,8 +298,13 @@ fn Barrier.booking_file(self, member: Member, absence: Absence) -> Location {
 // Notes that a member whose pair is aside is ready to be called back.
 pub fn Barrier.book(self, member: Member, absence: Absence) {
   file = @booking_file(member, absence)
-  io.make_folders(file.folder)
-  _ = @publish(file, file.folder, Label { round: absence.awaited, member }, _ => {})
+  {
+    io.make_folders(file.folder)
+    _ = @publish(file, file.folder, Label { round: absence.awaited, member }, _ => {})
+  } catch io.Error(cause) {
+    @check_current()  // The folder may have gone with the barrier.
+    fail cause
+  }
 }
 
 // Lists the members that are aside and booked.

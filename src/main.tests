@@ -1004,7 +1004,8 @@ fn expect_keeps_to_one_barrier(command: Str, steps: Int, undisturbed: Answer) {
   if step == steps { expect new_files is none }  // So no step was left out.
   if new_files is some(files) {
     expect files_in("run") == files
-    if ran == refused("the barrier has been removed or replaced") {
+    stopped = CommandResult { ..ran, stderr: ran.stderr.trim_prefix(booking_notice) }
+    if stopped == refused("the barrier has been removed or replaced") {
       expect read_file("state") is none or read_file("state") == undisturbed.state
       return
     }
@@ -1484,6 +1485,150 @@ test "a pair is set aside, booked and called back, from results that were left b
     }
 
     expect run_command("recall run 3") == CommandResult { stdout: "next 3\n" }
+  })
+}
+
+// Round 2 has all of its results, and nobody is waiting in it.
+fn with_closable_round(scene: fn()) {
+  with_pair_aside(() => {
+    for name in "1+ 1- 2+ 2-".words() { plant_result(name, 2) }
+    scene()
+  })
+}
+
+test "a pair that's booked at any step of a closing is called back within two" with scenarios {
+  set_time_limit(120s)
+  with_closable_round(() => {
+    step = each(1..=220)
+    dies = each(false, true)
+    (_, seen) = sim.pause_at_file_operation(
+      step,
+      1h,
+      () => run_command("join run 1+ --out state1+"),
+      caller => {
+        if dies { sim.kill(caller) }
+
+        // These are planted, since a member that booked itself would also close the round.
+        for name in ["3+", "3-"] { plant_booking(name) }
+      },
+    )
+
+    if step == 220 { expect seen is none }  // So no step was left out.
+    if seen is none { return }
+    expect run_command("join run 1+ --out state1+ --timeout 0s").exit_code == 0
+    clear_out(1)
+    io.remove_tree("run/rounds/2")
+    if third_pair() == "booked booked" { close_at_once(3) }
+    expect third_pair() == "missing missing"
+  })
+}
+
+fn plant_booking(name: Str) {
+  header = json.object().put("round", 1).text("member", name).finish()
+  write_file("run/bookings/{name}.after-1", "{header}\n")
+}
+
+test "a recall at any step of a closing counts or lapses, whatever is then cleared out"
+    with scenarios {
+  set_time_limit(120s)
+  with_closable_round(() => {
+    plant_booking("3+")
+    step = each(1..=220)
+    (closer, recalled) = sim.pause_at_file_operation(
+      step,
+      1h,
+      () => run_command("join run 1+ --out state1+ --timeout 0s"),
+      _ => run_command("recall run 3").stdout,
+    )
+
+    if step == 220 { expect recalled is none }  // So no step was left out.
+    told = recalled else return
+    is_waited_for = closer.exit_code == 4 or told == "next 3\n"
+    expect told is "next 2\n" | "next 3\n" and closer.exit_code is 0 | 4
+    expected = if is_waited_for { "missing missing" } else { "booked aside" }
+    expect third_pair() == expected
+    if closer.exit_code == 0 {
+      clear_out(1)
+      io.remove_tree("run/rounds/2")
+      expect third_pair() == expected
+    }
+  })
+}
+
+test "a member is booked, however many rounds close and are cleared out at any of its steps"
+    with scenarios {
+  set_time_limit(120s)
+  with_pair_aside(() => {
+    book("3-")
+    step = each(1..=170)
+    is_recalled = each(false, true)
+    (slow, others) = sim.pause_at_file_operation(
+      step,
+      1h,
+      () => run_command("join run 3+ --out state --timeout 0s"),
+      _ => {
+        was_booked = third_pair() == "booked booked"
+        if is_recalled { expect run_command("recall run 3").stdout == "next 2\n" }
+        for round in 2..=4 { close_however(round) }
+        for round in 1..=3 { clear_out(round) }
+        was_booked
+      },
+    )
+
+    if step == 170 { expect others is none }  // So no step was left out.
+    was_booked = others else return
+    expect slow.exit_code == 4 and slow.stdout == "" and read_file("state") is none
+    if not was_booked {
+      expect third_pair() == if is_recalled { "booked aside" } else { "booked booked" }
+    } else {
+      // The pair has been called back since. The member books again, unless it had given up.
+      expect third_pair() is "booked aside" | "aside aside"
+    }
+  })
+}
+
+test "members that book while others close all get one state, from a round that waits for them"
+    with scenarios {
+  with_pair_aside(() => {
+    leave("1+ 1-", 2)
+    commands = ["3+", "3-"].map(name => arrival(name, 1, "9 9") + " --timeout 2s")
+      + ["2+", "2-"].map(name => arrival(name, 2, "2 0"))
+    runs = simulate(only: [], () => tasks.map(commands, command => run_command(command)))
+    expect runs[2..].all(ran => ran.stdout == "kept 2\nmembers 1+ 1- 2+ 2-\nnext 3\n")
+    next = if third_pair() == "booked booked" { 4 } else { 3 }
+    if next == 4 { close_at_once(3) }
+    for i, name in ["3+", "3-"] {
+      ran = if runs[i].exit_code == 4 { run_command(commands[i]) } else { runs[i] }
+      expect ran.exit_code == 3 and ran.stdout == exclusion(1, next)
+      expect read_file("state{name}") == "{next - 1}\n0\n"
+    }
+  })
+}
+
+test "whatever fails, a booking or a recall that was reported stands" with scenarios {
+  set_time_limit(120s)
+  with_pair_aside(() => {
+    (command, exit_code, expected) = each(
+      ("join run 3+ --out state --timeout 0s", 4, "booked aside"),
+      ("recall run 3", 0, "missing missing"),
+    )
+
+    ran = simulate(() => run_command(command))
+    if ran.exit_code != exit_code { expect run_command(command).exit_code == exit_code }
+    power_loss()
+    expect third_pair() == expected and read_file("state") is none
+  })
+}
+
+test "a member that's booking keeps to one barrier, and so does recall" with scenarios {
+  set_time_limit(120s)
+  with_pair_aside(() => {
+    (command, steps, answer) = each(
+      ("join run 3+ --out state --timeout 0s", 170, Answer { exit_code: 4 }),
+      ("recall run 3", 70, Answer { exit_code: 0, stdout: "next 2\n" }),
+    )
+
+    expect_keeps_to_one_barrier(command, steps, answer)
   })
 }
 
