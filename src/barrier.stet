@@ -280,6 +280,13 @@ pub fn Barrier.note_recall(self, round: Round, pair: Pair) {
 
 // Brings a round's opening roll up to date with the pairs that have been called back since.
 pub fn Barrier.with_recalls(self, opening: Roll) -> Roll {
+  claim if succeeds {
+    result.round == opening.round and every pair: Pair {
+      result.missed(pair) == opening.missed(pair)
+        and if result.is_aside(pair) { opening.is_aside(pair) }
+    }
+  }
+
   var roll = copy opening
   if roll.aside().is_empty() { return roll }
   names = io.list_names(@round_folder(roll.round)) catch io.Error { reason: :missing, .. } { [] }
@@ -588,6 +595,21 @@ pub fn Barrier.verdict_before(self, round: Round) -> Verdict? {
 
 // Returns where the pairs stood when a round opened.
 pub fn Barrier.opening_roll(self, round: Round) -> Roll {
+  // It comes from the plan and the verdict before that round, and from nothing that's older.
+  claim if succeeds {
+    result.round == round and result.aside_after == @plan.aside_after
+  }
+
+  claim if succeeds {
+    if @plan.aside_after is none or round == 1 {
+      result.absences.is_empty()
+    } else {
+      last Barrier.verdict_before returned some(verdict)
+        and verdict.round == round - 1
+        and identical(result.absences, verdict.absences)
+    }
+  }
+
   previous = if @plan.aside_after is none { none } else { @verdict_before(round) }
   Roll { round, aside_after: @plan.aside_after, absences: previous?.absences else Map() }
 }

@@ -45,6 +45,17 @@ pub fn Closer.attempt(edit self, place: Barrier, is_last: Bool) -> Attempt {
     is_overdue == is_past_deadline(place, old @opening.round)
   }
 
+  // It's told of just the pairs that are aside, once this round's recalls have been looked for.
+  claim before closing.decide(_, _, aside, _) {
+    last Barrier.with_recalls(_, opening) returned roll
+      and identical(opening, old @opening)
+      and every pair: Pair { aside.has(pair) == roll.is_aside(pair) }
+  }
+
+  claim if succeeds and result is :stalled {
+    last closing.decide(_, _, _, is_overdue) returned none and is_overdue
+  }
+
   // A member's own wait is time that has really gone by since it began.
   claim identical(@opening, old @opening) and @began == old @began
   claim before time_left(_, _, waited) {

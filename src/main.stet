@@ -3,13 +3,13 @@ import cli
 import file_details
 import io
 import ./barrier { Barrier, Plan, Round, Verdict, VerdictRemoved }
-import ./closer
+import ./closer { Closer }
 import ./closing { Ensemble }
 import ./meeting { Outcome, Timeout }
 import ./members { Member, Pair }
 import ./numbers { Finite }
 import ./records
-import ./roll { Count }
+import ./roll { Count, Roll }
 
 // Apart from the state that it hands out, the only files that the program writes are new records,
 // and the only ones that it removes are drafts.
@@ -58,6 +58,19 @@ claim before Barrier.close(place, round, pairs, _) {
     })
 }
 
+// A verdict's absences follow from the closer's roll, the pairs that it keeps and the bookings.
+claim before Barrier.close(place, _, pairs, absences) {
+  last Barrier.with_recalls returned roll
+    and last Barrier.booked(_, asked) returned booked
+    and identical(asked, roll)
+    and last Roll.absences_after(from, count, kept, given) returned worked_out
+    and identical(from, roll)
+    and count == place.plan.ensemble.pairs
+    and kept == pairs
+    and given == booked
+    and identical(absences, worked_out)
+}
+
 // The results are listed after the time is read, so that nobody who was in time is missed.
 claim before Barrier.close(_, _, _, _) {
   after closer.time_left returned _ { Barrier.arrived called }
@@ -69,6 +82,8 @@ claim before Barrier.start_clock(_, round) {
     or any Barrier.arrived(_, listed) returned arrived { listed == round and arrived.size > 0 }
 }
 
+claim never uses Closer.begin except [meeting.wait_for_verdict, meeting.wait_as_booked]
+
 // A member that the last round left behind can't leave a result until it has been restarted.
 claim before Barrier.leave(_, round, member, _) {
   last Barrier.verdict_before(_, asked) returned previous
@@ -76,6 +91,11 @@ claim before Barrier.leave(_, round, member, _) {
     and if previous is some(verdict) and not verdict.pairs.has(member.pair) {
       Barrier.was_restarted(round: round, member: member) returned true
     }
+}
+
+// Nor can a member whose pair was found aside.
+claim before Barrier.leave(_, round, member, _) {
+  last Barrier.with_recalls returned roll and roll.round == round and not roll.is_aside(member.pair)
 }
 
 // A restart is only noted once that round's state has been written out.

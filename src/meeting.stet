@@ -245,6 +245,19 @@ fn wait_while_aside(
   own_round: Round?,
   edit timeout: Timeout,
 ) -> Round {
+  // Nobody is sent to a round in which its pair was found aside, and nobody else is booked.
+  claim if succeeds {
+    last Barrier.with_recalls returned roll
+      and roll.round == result
+      and not roll.is_aside(member.pair)
+  }
+
+  claim before Barrier.book(_, booked, absence) {
+    booked == member
+      and last Barrier.with_recalls returned roll
+      and roll.if_aside(member.pair) == absence
+  }
+
   var booked_after: Round? = none, is_out_of_time = false
   loop {
     roll = place.with_recalls(place.latest_opening_roll())
@@ -282,6 +295,18 @@ fn wait_as_booked(
   own_round: Round?,
   edit timeout: Timeout,
 ) {
+  // Booking starts no deadline, not even for the member's own wait.
+  claim Barrier.start_clock never called
+  claim before Closer.begin(_, begun) {
+    (last Barrier.arrived(_, listed) returned arrived and listed == begun and arrived.size > 0)
+      or (last Barrier.clock(_, asked) returned some(_) and asked == begun)
+  }
+
+  // A member only calls back its own pair, and only to a round that it has just found stalled.
+  claim before Barrier.note_recall(_, called_to, called) {
+    called == pair and called_to == roll.round and last Closer.attempt returned :stalled
+  }
+
   round = roll.round
   var lookout = Lookout.on(place, round), closer: Closer? = none
   loop {

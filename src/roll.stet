@@ -22,6 +22,9 @@ pub fn Roll.if_aside(self, pair: Pair) -> Absence? {
 
 pub fn Roll.is_aside(self, pair: Pair) -> Bool { @if_aside(pair) is not none }
 
+// How many rounds in a row have left a pair out.
+pub fn Roll.missed(self, pair: Pair) -> Int { @absences.get(pair)?.missed else 0 }
+
 pub fn Roll.aside(self) -> List<Pair> {
   claim every pair: Pair { result.has(pair) == @is_aside(pair) }
 
@@ -30,12 +33,41 @@ pub fn Roll.aside(self) -> List<Pair> {
 
 // Calls a pair back to this round, if it's aside.
 pub fn Roll.recall(edit self, pair: Pair) {
+  claim @round == old @round and @aside_after == old @aside_after
+  claim every other: Pair {
+    @is_aside(other) == (other != pair and (old self).is_aside(other))
+      and @missed(other) == (old self).missed(other)
+  }
+
   if @if_aside(pair) is some(absence) { @absences[pair] = Absence { ..absence, awaited: @round } }
 }
 
 // Returns what the next round has to know, if this one keeps just these of the `pairs` pairs.
 // A pair that's aside is called back to that round if both of its members are `booked`.
 pub fn Roll.absences_after(self, pairs: Pair, kept: [Pair], booked: [Member]) -> Absences {
+  // With a count, the absent pairs are just those that are left out, and each has missed one more.
+  claim every pair: Pair {
+    result.has(pair) == (@aside_after is not none and pair <= pairs and not kept.has(pair))
+  }
+
+  claim every pair, absence in result { absence.missed == @missed(pair) + 1 }
+
+  // Such a pair is aside in the next round just if it has missed enough, unless it was aside and
+  // both are booked.
+  claim every pair, absence in result {
+    (absence.awaited <= @round)
+      == not (@is_aside(pair) and booked.has(plus(pair)) and booked.has(minus(pair)))
+  }
+
+  // The harms: a booking that's lost though its pair wasn't called back, and one that's used twice.
+  claim every pair, absence in result {
+    if @if_aside(pair) is some(before) and absence.awaited <= @round {
+      absence.awaited == before.awaited
+    } else {
+      absence.awaited >= @round
+    }
+  }
+
   var absences = Absences()
   if @aside_after is none { return absences }
   (kept_pairs, bookings) = (Set.of(kept), Set.of(booked))
@@ -48,7 +80,7 @@ pub fn Roll.absences_after(self, pairs: Pair, kept: [Pair], booked: [Member]) ->
 }
 
 fn Roll.absence_after(self, pair: Pair, is_ready: Bool) -> Absence {
-  missed = (@absences.get(pair)?.missed else 0) + 1
+  missed = @missed(pair) + 1
   absence = @if_aside(pair) else return Absence { missed, awaited: @round }
   Absence { missed, awaited: if is_ready { @round + 1 } else { absence.awaited } }
 }
