@@ -1,10 +1,11 @@
 #!/usr/bin/env python3
 """Runs the built program as real processes, which are frozen and killed at random, and checks every
-answer against exact arithmetic."""
+answer against exact arithmetic. Its arguments are added to the plan."""
 import os
 import random
 import signal
 import subprocess
+import sys
 import threading
 import time
 from concurrent.futures import ThreadPoolExecutor
@@ -79,7 +80,7 @@ def show(round):
     return lines[0].split()[1:], [float(line) for line in lines[1:]]
 
 
-plan = ["--pairs", str(PAIRS), "--quorum", str(QUORUM), "--deadline", "200ms"]
+plan = ["--pairs", str(PAIRS), "--quorum", str(QUORUM), "--deadline", "200ms", *sys.argv[1:]]
 subprocess.run([PROGRAM, "init", "run", "-", *plan], input=as_text(STARTING_STATE), text=True, check=True)
 with ThreadPoolExecutor(len(NAMES)) as pool:
     list(pool.map(live, NAMES))
