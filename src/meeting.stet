@@ -214,7 +214,7 @@ pub fn hand_out(place: Barrier, member: Member, outcome: Outcome, out: Path) {
 // Waits in a round that has a result. Arrivals don't wake the waiters, since whoever completes the
 // round comes here and closes it. The regular look is for when that member dies first.
 fn wait_for_verdict(place: Barrier, round: Round, edit timeout: Timeout) -> Verdict {
-  claim before Closer.begin(_, _) { Barrier.start_clock(round: round) returned _ }
+  claim before Closer.begin(_, begun) { Barrier.start_clock(round: begun) returned _ }
 
   place.start_clock(round)
   var closer = Closer.begin(place, round), lookout = Lookout.on(place, round), has_warned = false
