@@ -34,6 +34,10 @@ pub Verdict is Json { is_saved = true }
 
 pub fn Verdict.keeps(self, member: Member) -> Bool { @pairs.has(member.pair) }
 
+fn Verdict.has_possible_absences(self) -> Bool {
+  @absences.all((_, absence) => absence.missed <= @round and absence.awaited - 1 <= @round)
+}
+
 // Says whose a record is, so that one that was moved or copied by hand isn't taken for another.
 data Label { round: Round, member: Member }
 Label is Json { is_saved = true }
@@ -499,6 +503,7 @@ fn Barrier.find_verdict(self, round: Round) -> Record<Verdict>? {
   @check_current()
   record = try take found
   if record.header.round != round or record.count != @size { fail record.damaged() }
+  if not record.header.has_possible_absences() { fail record.damaged() }
 
   // A verdict can be seen just before it's durable. If anyone acted on it then, a power cut could
   // let the round close a second time, with other members.

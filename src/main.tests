@@ -1488,6 +1488,16 @@ test "a pair is set aside, booked and called back, from results that were left b
   })
 }
 
+test "a verdict with an absence that can't be true is reported" with scenarios {
+  with_closable_round(() => {
+    (missed, awaited) = each((Int.max_value(), 1), (2, 1), (1, 3))
+    absence = json.object().put("missed", missed).put("awaited", awaited).finish()
+    header = `{"round":1,"pairs":[1,2],"absences":[[3,` + absence + `]]}`
+    write_file("run/closed/1", "{header}\n@@@@@@@@@@@@@@@@")
+    expect run_command("join run 1+ --out state") == refused(`"run/closed/1" is damaged`)
+  })
+}
+
 // Round 2 has all of its results, and nobody is waiting in it.
 fn with_closable_round(scene: fn()) {
   with_pair_aside(() => {
