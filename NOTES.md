@@ -1,9 +1,10 @@
 # Notes
 
 ## Open questions
-- Does a recall that's too late for a closing use up the pair's bookings? For now it doesn't, so that
-  no booking is lost without a round having waited for the pair. But a member that was answered in
-  that moment still shows as booked, and its pair can be called back before it's ready.
+- What should `clear` do when ROUND is the latest closed round? The ticket has it remove that verdict
+  too, but then the round could close a second time, and the open round's starting state and who is
+  aside would be lost (rules 1, 4, 6 and 11). For now it removes all the rest, keeps that one verdict,
+  says so on standard error and exits with 0. It could refuse instead, but would then free nothing.
 
 ## Rules that must always hold
 1. Everyone who is told of a round is told the same member list and the same average, whoever closed
@@ -26,6 +27,8 @@
 10. A pair whose members are both booked is called back within two closings, however fast the others
     are and whoever crashes.
 11. Clearing out old results and verdicts changes nothing about who is aside, booked or called back.
+12. `clear` removes and changes nothing of a round later than ROUND.
+13. `clear` removes nothing but rounds' folders and verdicts.
 
 ## Other rules that a user would notice
 - The deadline starts with the round's first result, so that copies which sit in a batch queue, or a
@@ -42,6 +45,8 @@
 - A booked `arrive` is refused as soon as its own verdict is removed, and its booking stands.
 - A recall that's too late for a closing lapses with that round. If `recall` sees that the round has
   closed and the pair is aside, it calls the pair back to the new one.
+- Such a recall doesn't use up the pair's bookings. So a member that was answered in that moment still
+  shows as booked, and its pair can be called back before it's ready.
 - If a round has a result but no saved deadline, because that member was killed, a booked waiter
   times the deadline by its own wait, from when it saw the result.
 - If too few pairs are complete at the deadline, the round stays open, and closes as soon as there
@@ -55,6 +60,13 @@
 - A `join` that was waiting in a round whose verdict is then removed reports on the latest round.
 - Closing a round removes the files named `draft-…` in the folder of the round before. A closer that
   can't do so stops with the name, and the round stays open.
+- `clear` goes by the names that the program gives, so `rounds/07` and `closed/7.bak` stay. If
+  `rounds/7` is itself a link or a file, just that is removed.
+- `clear` removes a damaged verdict like any other, but removes nothing if the latest is damaged.
+- A `clear` that's stopped by the disk has printed the rounds that it finished, and not the one that
+  it stopped in. Two that run at once may both print a round.
+- A slow member can make a cleared round's folder again. That counts for nothing, and the next `clear`
+  removes it.
 - A member that a round left behind is refused in the next one until `arrive` or `join` has given it
   that round's state. One that fails to write `--out`, or is killed first, doesn't count.
 - A member that was in time, but whose opposite wasn't, is excluded and restarted like a straggler.
