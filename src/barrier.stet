@@ -189,6 +189,8 @@ fn Barrier.verdict_file(self, round: Round) -> Location {
   Location { folder: @closed_folder(), name: "{round}" }
 }
 
+fn Barrier.rounds_folder(self) -> Path { "{@top}/rounds" }
+
 fn Barrier.round_folder(self, round: Round) -> Path { "{@top}/rounds/{round}" }
 
 fn Barrier.result_file(self, round: Round, member: Member) -> Location {
@@ -626,6 +628,75 @@ pub fn Barrier.latest_opening_roll(self) -> Roll {
     roll = @opening_roll(@open_round()) catch VerdictRemoved(_) { continue }
     return roll
   }
+}
+
+// Returns the verdict that opened the open round, or none if no round has closed.
+fn Barrier.latest_verdict(self) -> Verdict? {
+  loop {
+    round = @open_round() catch io.Error { reason: :missing, .. } { 1 }
+    return @verdict_before(round) catch VerdictRemoved(_) { continue }
+  }
+}
+
+// Removes the folders and the verdicts of the rounds up to `last`, and reports each round that had
+// either. Returns whether it kept the verdict of `last`, as it does if that's the latest: nothing
+// else says that those rounds have closed, or what the open one starts from.
+pub fn Barrier.clear(self, last: Round, report: fn(Round)) -> Bool {
+  latest = @latest_verdict()?.round else 0
+  results = open_if_there(@rounds_folder())
+  verdicts = open_if_there(@closed_folder())
+  listed = Set.of(rounds_in(results) + rounds_in(verdicts)).keys()
+  @check_current()
+  if last > latest { fail Refusal.not_closed(last) }
+
+  // The oldest go first, so that a listing which misses the newer verdicts finds no older one that
+  // could pass for the latest.
+  for round in listed.filter(round => round <= last).sorted() {
+    had_results = results is some(folder) and @remove_results(folder, round)
+    had_verdict = round < latest and verdicts is some(folder) and @remove_verdict(folder, round)
+    if had_results or had_verdict { report(round) }
+  }
+
+  if results is some(folder) { folder.sync() }
+  if verdicts is some(folder) { folder.sync() }
+  last == latest
+}
+
+fn open_if_there(path: Path) -> io.Folder? {
+  io.Folder.open_to_edit(path) catch io.Error { reason: :missing, .. } { return none }
+}
+
+fn rounds_in(folder: io.Folder?) -> List<Round> {
+  (folder?.list_names() else []).filter_map(name => Round.of(try name.to_int()))
+}
+
+// Returns whether there was anything to remove.
+fn Barrier.remove_results(self, rounds: io.Folder, round: Round) -> Bool {
+  if rounds.stat("{round}") is none { return false }
+  @check_current()
+  rounds.remove_tree("{round}", durable: false) catch e {
+    fail rounds.error(left_over(rounds, "{round}"), e.reason)
+  }
+
+  true
+}
+
+// A tree's removal takes all that it can, but its failure names only the top. So this finds what's
+// in the way, or as near to it as can be seen.
+fn left_over(folder: io.Folder, top: Str) -> Text {
+  var path: Text = top
+  loop {
+    names = folder.list_names(path) catch _ { return path }  // It isn't a folder, or can't be read.
+    path = "{path}/{names.first() else return path}"
+  }
+}
+
+// Returns whether there was anything to remove.
+fn Barrier.remove_verdict(self, closed: io.Folder, round: Round) -> Bool {
+  if closed.stat("{round}") is none { return false }
+  @check_current()
+  closed.remove("{round}", durable: false)
+  true
 }
 
 // Writes the state that a round starts from, as text. That's the average of the round before it.

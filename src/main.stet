@@ -12,11 +12,12 @@ import ./records
 import ./roll { Count, Roll }
 
 // Apart from the state that it hands out, the only files that the program writes are new records,
-// and the only ones that it removes are drafts.
+// and the only ones that it removes are drafts and old rounds.
 claim never uses files except [
   files.read,
   records.publish,
   Barrier.discard_drafts,
+  Barrier.clear,
   io.make_folders,
   io.sync,
   io.lock,
@@ -122,6 +123,8 @@ type Command =
   | status(folder: cli.File)
   // print a closed round's members, and then its average
   | show(folder: cli.File, round: Round)
+  // remove the results and verdicts up to a closed round, apart from the latest verdict
+  | clear(folder: cli.File, round: Round)
 
 Command is cli.Cli
 
@@ -286,6 +289,15 @@ fn show(folder: Path, round: Round) -> u8 {
   0
 }
 
+fn clear(folder: Path, last: Round) -> u8 {
+  kept_verdict = barrier.open(folder).clear(last, round => Console.print("cleared {round}"))
+  if kept_verdict {
+    Log.line("meet: round {last}'s verdict is kept until a later round has closed")
+  }
+
+  0
+}
+
 fn run(command: Command) -> u8 {
   match command {
     :init(folder, state, options) => init(folder.path(), state.path(), options)
@@ -296,6 +308,7 @@ fn run(command: Command) -> u8 {
     :recall(folder, pair) => recall(folder.path(), pair)
     :status(folder) => status(folder.path())
     :show(folder, round) => show(folder.path(), round)
+    :clear(folder, round) => clear(folder.path(), round)
   }
 }
 

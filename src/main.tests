@@ -1642,6 +1642,169 @@ test "a member that's booking keeps to one barrier, and so does recall" with sce
   })
 }
 
+fn cleared(rounds: [Int]) -> CommandResult {
+  CommandResult { stdout: rounds.map(round => "cleared {round}\n").join("") }
+}
+
+// Rounds 9 to 12 have closed without pair 2, which is aside, and round 13 has one result.
+fn with_saved_rounds(scene: fn()) {
+  with_machine(() => {
+    plan = `{"ensemble":{"pairs":2,"quorum":1},"deadline_ms":0,"aside_after":1}`
+    write_file("run/start", "{plan}\n@@@@@@@@")
+    plant_booking("2+")
+    for round in 9..=12 {
+      absences = `[[2,{"missed":` + "{round}" + `,"awaited":1}]]`
+      header = `{"round":` + "{round}" + `,"pairs":[1],"absences":` + absences + `}`
+      write_file("run/closed/{round}", "{header}\n@@@@@@@@")
+      for name in ["1+", "1-"] { plant_result(name, round, "@@@@@@@@") }
+    }
+
+    plant_result("1+", 13, "@@@@@@@@")
+    scene()
+  })
+}
+
+const saved_status = "round 13\nquorum 1 of 2\narrived 1+\nmissing 1-\nbooked 2+\naside 2-\n"
+
+test "clear removes the rounds up to one, and passes over what's gone" with scenarios {
+  with_saved_rounds(() => {
+    expect run_command("clear run 10") == cleared([9, 10])
+    expect run_command("show run 10") == removed(10)
+    expect run_command("clear run 10") == cleared([])
+    expect run_command("clear run 13") == refused("round 13 hasn't closed")
+    expect run_command("show run 11")
+      == CommandResult { stdout: "members 1+ 1-\n32.501960784313724\n" }
+
+    plant_result("1+", 2, "@@@@@@@@")
+    expect run_command("clear run 11") == cleared([2, 11])
+    expect run_command("status run") == CommandResult { stdout: saved_status }
+    expect io.list_names("run/closed") == ["12"] and io.list_names("run/rounds") == ["12", "13"]
+  })
+}
+
+test "clear finishes what was begun by hand" with scenarios {
+  with_saved_rounds(() => {
+    io.remove("run/closed/9")
+    clear_out(10)
+    io.remove_tree(each<Path>("run/rounds/11", "run/rounds"))
+    expected = if io.exists("run/rounds") { cleared([9, 11]) } else { cleared([11]) }
+    expect run_command("clear run 11") == expected
+    expect io.list_names("run/closed") == ["12"] and not io.exists("run/rounds/9")
+  })
+}
+
+fn latest_notice(round: Int) -> Text {
+  "meet: round {round}'s verdict is kept until a later round has closed\n"
+}
+
+test "clear keeps the latest verdict, and the run goes on from it" with scenarios {
+  with_saved_rounds(() => {
+    for is_repeat in [false, true] {
+      rounds: List<Int> = if is_repeat { [] } else { [9, 10, 11, 12] }
+      expect run_command("clear run 12")
+        == CommandResult { ..cleared(rounds), stderr: latest_notice(12) }
+      expect io.list_names("run/closed") == ["12"] and io.list_names("run/rounds") == ["13"]
+    }
+
+    expect run_command("status run").stdout == saved_status
+    expect run_command("join run 1- --out state").stdout == "kept 12\nmembers 1+ 1-\nnext 13\n"
+    expect run_command(arrival("1-", 13, "1")).stdout == "kept 13\nmembers 1+ 1-\nnext 14\n"
+    expect run_command("clear run 12") == cleared([12])
+  })
+}
+
+test "a clear that's refused removes nothing" with scenarios {
+  with_saved_rounds(() => {
+    for name in ["closed/1", "closed/2", "rounds/1/notes"] { write_file("mine/{name}", "hello\n") }
+    expect run_command(init_run.replace("run", "new")) == CommandResult {}
+    write_file("new/rounds/1/notes", "hello\n")
+    if each(false, true) { io.remove("new/closed") }
+
+    before = files_in(".")
+    for folder in ["mine", "nowhere"] {
+      expect run_command("clear {folder} 1") == refused("there's no barrier in that folder")
+    }
+
+    expect run_command("clear new 1") == refused("round 1 hasn't closed")
+    for round in [13, Int.max_value()] {
+      expect run_command("clear run {round}") == refused("round {round} hasn't closed")
+    }
+
+    for round in ["0", "-1", "1.5", "x", ""] {
+      ran = run_command("clear run {round}".trim())
+      expect ran.exit_code == 2 and ran.stdout == ""
+    }
+
+    expect files_in(".") == before
+  })
+}
+
+test "clear removes a damaged verdict, but doesn't take one for the latest" with scenarios {
+  with_saved_rounds(() => {
+    for round in [10, 99] { write_file("run/closed/{round}", "hello\n") }
+    before = files_in("run")
+    expect run_command("clear run {each(10, 12, 13)}") == refused(`"run/closed/99" is damaged`)
+    expect files_in("run") == before
+
+    remove_file("run/closed/99")
+    expect run_command("clear run 10") == cleared([9, 10])
+  })
+}
+
+test "a round's folder goes whole, and no link is followed" with scenarios {
+  with_saved_rounds(() => {
+    for name in ["rounds/9/plots/a/b", "rounds/9/.notes", "archive/8", "archive/7/a"] {
+      write_file("run/{name}", "mine")
+    }
+
+    file_details.make_symlink("../13", "run/rounds/9/later")
+    file_details.make_symlink("../../start", "run/rounds/9/start")
+    file_details.make_symlink("../../..", "run/rounds/10/outside")
+    file_details.make_symlink("../archive/8", "run/closed/8")
+    file_details.make_symlink("../archive/7", "run/rounds/7")
+    file_details.make_symlink("nowhere", "run/rounds/6")
+    expect_clears_only(10, [6, 7, 8, 9, 10])
+  })
+}
+
+test "clear leaves alone whatever isn't named as a round" with scenarios {
+  with_saved_rounds(() => {
+    for name in ["0", "-1", "07", "+8", "09", "9.bak", " 9", "draft-0", "notes"] {
+      for folder in ["run", "run/closed", "run/rounds"] { write_file("{folder}/{name}", "mine") }
+    }
+
+    for name in ["9", "bookings/9", "rounds/11/draft-0"] { write_file("run/{name}", "mine") }
+    expect_clears_only(10, [9, 10])
+  })
+}
+
+// Expects `clear` to remove all that these rounds have, and to change nothing else on the machine.
+fn expect_clears_only(last: Int, rounds: [Int]) {
+  names = names_below(".").filter(name => not is_of_rounds(name, rounds))
+  files = files_in(".").filter(((name, _)) => names.has(name))
+  expect run_command("clear run {last}") == cleared(rounds)
+  expect names_below(".") == names and files_in(".") == files
+}
+
+fn is_of_rounds(name: Str, rounds: [Int]) -> Bool {
+  rounds.any(round => name == "run/closed/{round}" or "{name}/".starts_with("run/rounds/{round}/"))
+}
+
+test "clear stops at what the disk won't remove, names it, and can be run again" with scenarios {
+  with_saved_rounds(() => {
+    write_file("run/rounds/10/0/plots/a", "mine")
+    name = each("run/rounds/10/1+.result", "run/rounds/10/0/plots/a", "run/closed/10")
+    scenarios.main_host().edit_disk(disk => disk.denied = [name])
+    ran = run_command("clear run 11")
+    expect ran
+      == CommandResult { ..refused(`"` + name + `": access is denied`), stdout: "cleared 9\n" }
+    expect io.list_names("run/closed") == ["10", "11", "12"] and io.exists("run/rounds/11")
+
+    scenarios.main_host().edit_disk(disk => disk.denied = [])
+    expect run_command("clear run 11") == cleared([10, 11])
+  })
+}
+
 // A plain model of `init_run`'s barrier, written from the rules, for members that don't wait.
 data ClosedRound { names: List<Text>, average: Int }
 
