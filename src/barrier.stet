@@ -659,6 +659,7 @@ pub fn Barrier.clear(self, last: Round, report: fn(Round)) -> Bool {
 
   if results is some(folder) { folder.sync() }
   if verdicts is some(folder) { folder.sync() }
+  @check_current()  // The rest may have gone with the barrier.
   last == latest
 }
 
@@ -667,18 +668,31 @@ fn open_if_there(path: Path) -> io.Folder? {
 }
 
 fn rounds_in(folder: io.Folder?) -> List<Round> {
-  (folder?.list_names() else []).filter_map(name => Round.of(try name.to_int()))
+  names = (folder?.list_names() else []) catch io.Error { reason: :missing, .. } { [] }
+  names.filter_map(name => Round.of(try name.to_int()))
 }
+
+// A slow member can add to a closed round's folder as it's being emptied, or make it again. That's
+// soon over, but a mount point in the folder fails in the same way for ever.
+const max_removal_retries = 100
 
 // Returns whether there was anything to remove.
 fn Barrier.remove_results(self, rounds: io.Folder, round: Round) -> Bool {
   if rounds.stat("{round}") is none { return false }
-  @check_current()
-  rounds.remove_tree("{round}", durable: false) catch e {
-    fail rounds.error(left_over(rounds, "{round}"), e.reason)
-  }
+  var retries = 0
+  loop {
+    @check_current()
+    rounds.remove_tree("{round}", durable: false) catch e {
+      if e.reason is not :not_empty | :busy or retries == max_removal_retries {
+        fail rounds.error(left_over(rounds, "{round}"), e.reason)
+      }
 
-  true
+      retries += 1
+      continue
+    }
+
+    return true
+  }
 }
 
 // A tree's removal takes all that it can, but its failure names only the top. So this finds what's

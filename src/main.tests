@@ -1805,6 +1805,172 @@ test "clear stops at what the disk won't remove, names it, and can be run again"
   })
 }
 
+test "clear doesn't go into a disk that's mounted in a round's folder" with scenarios {
+  with_saved_rounds(() => {
+    io.make_folders("run/rounds/9/disk")
+    scenarios.main_host().edit_disk(disk => disk.mount("run/rounds/9/disk"))
+    write_file("run/rounds/9/disk/notes", "mine")
+    ran = run_command("clear run 9")
+    expect ran.exit_code == 1 and ran.stdout == "" and ran.stderr.contains("run/rounds/9/disk")
+    expect read_file("run/rounds/9/disk/notes") == "mine"
+  })
+}
+
+// Rounds 1 to 3 have closed without pair 3.
+fn with_three_rounds(scene: fn()) {
+  with_barrier(() => {
+    for round in 1..=3 { close_without_waiting(round) }
+    scene()
+  })
+}
+
+// Runs `meanwhile` at each step of a clear in turn, and returns how the clear ended.
+fn clear_around(last: Int, meanwhile: concurrent fn()) -> CommandResult {
+  step = each(1..=200)
+  (ran, seen) =
+    sim.pause_at_file_operation(step, 1h, () => run_command("clear run {last}"), _ => meanwhile())
+
+  if step == 200 { expect seen is none }  // So no step was left out.
+  ran
+}
+
+test "a clear that's frozen at any step holds nobody up, and the oldest verdicts go first"
+    with scenarios {
+  set_time_limit(120s)
+  with_three_rounds(() => {
+    ran = clear_around(3, () => {
+      expect io.list_names("run/closed").join(" ") is "1 2 3" | "2 3" | "3"
+      expect run_command("join run 3+ --out state") == CommandResult { stdout: exclusion(3, 4) }
+      close_without_waiting(4)
+      expect run_command("show run 4").stdout == "members 1+ 1- 2+ 2-\n4\n0\n"
+    })
+
+    expect ran.exit_code == 0 and ran.stdout == cleared([1, 2, 3]).stdout
+    expect ran.stderr == if io.exists("run/closed/3") { latest_notice(3) } else { "" }
+    expect io.list_names("run/rounds").all(name => name == "4")
+  })
+}
+
+test "clear isn't stopped by a slow member that's still writing in a round's folder"
+    with scenarios {
+  set_time_limit(120s)
+  with_three_rounds(() => {
+    ran = clear_around(2, () => {
+      plant_result("3+", 1)
+      io.make_folders("run/rounds/2/turn-1")
+    })
+
+    expect ran == cleared([1, 2]) and io.list_names("run/closed") == ["3"]
+    expect not io.exists("run/rounds/1/1+.result") and not io.exists("run/rounds/2/1+.result")
+  })
+}
+
+test "nor by another clear, even one that goes further" with scenarios {
+  set_time_limit(120s)
+  with_three_rounds(() => {
+    is_made_again = each(false, true)
+    ran = clear_around(2, () => {
+      close_without_waiting(4)
+      expect run_command("clear run 4").exit_code == 0
+      if is_made_again { plant_result("3+", 1) }
+    })
+
+    expect ran == cleared([]) or ran == cleared([1]) or ran == cleared([1, 2])
+    expect io.list_names("run/closed").size == 1
+  })
+}
+
+test "clear keeps to one barrier" with scenarios {
+  set_time_limit(120s)
+  with_barrier(() => {
+    for round in 1..=2 { close_without_waiting(round) }
+    keeps_old = each(false, true)
+    step = each(1..=120)
+    (ran, new_files) = sim.pause_at_file_operation(
+      step,
+      1h,
+      () => run_command("clear run 1"),
+      _ => {
+        start_again(keeps_old, "1+ 1- 2+")
+        files_in("run")
+      },
+    )
+
+    if step == 120 { expect new_files is none }  // So no step was left out.
+    expect files_in("run") == (new_files else return)
+    if ran == cleared([1]) or ran == refused("round 1 hasn't closed") { return }
+    expect ran.stdout is "" | "cleared 1\n"
+    expect CommandResult { ..ran, stdout: "" }
+      == refused("the barrier has been removed or replaced")
+  })
+}
+
+test "whatever fails, clear spares the later rounds, and can be finished for good" with scenarios {
+  set_time_limit(120s)
+  with_three_rounds(() => {
+    leave("1+", 4)
+    io.sync_tree("run")  // Or the power cut could bring back the drafts of those rounds' members.
+    names = names_below("run").filter(name => not is_of_rounds("run/{name}", [1, 2]))
+    files = files_in("run").filter(((name, _)) => names.has(name))
+    ran = simulate(() => run_command("clear run 2"))
+    if ran.exit_code != 0 { expect run_command("clear run 2").exit_code == 0 }
+    power_loss()
+    expect files_in("run") == files
+  })
+}
+
+test "a power cut can't take back a verdict that clear relied on" with scenarios {
+  set_time_limit(120s)
+  with_barrier(() => {
+    close_without_waiting(1)
+    leave_until_overdue(2, "2 0")
+    step = each(1..=200)
+    (_, seen) = sim.pause_at_file_operation(
+      step,
+      1h,
+      () => run_command("join run 1+ --out state"),
+      caller => {
+        sim.kill(caller)
+        run_command("clear run 2")
+      },
+    )
+
+    if step == 200 { expect seen is none }  // So no step was left out.
+    power_loss()
+    expect run_command("join run 1+ --out state --timeout 0s").stdout.starts_with("kept 2\n")
+    expect read_file("state") == "2\n0\n"
+  })
+}
+
+test "a closer that's frozen at any step can't bring back what clear removed" with scenarios {
+  set_time_limit(120s)
+  with_overdue_round(() => {
+    command = weighted_arrival("3-")
+    step = each(1..=240)
+    (slow, shown) = sim.pause_at_file_operation(
+      step,
+      1h,
+      () => run_command(command),
+      _ => {
+        expect run_command(weighted_arrival("1+") + " --timeout 0s").exit_code == 0
+        first = run_command("show run 1").stdout
+        expect run_command("clear run 1").stdout == "cleared 1\n"
+        close_without_waiting(2)
+        expect run_command("clear run 1") == cleared([1])
+        first
+      },
+    )
+
+    if step == 240 { expect shown is none }  // So no step was left out.
+    (listed, average) = (shown else return).cut('\n')
+    expect io.list_names("run/closed") == ["2"]
+    if slow != removed(1) {
+      expect slow == CommandResult { stdout: "kept 1\n{listed}\nnext 2\n" }
+      expect read_file("state3-") == average
+    }
+  })
+}
+
 // A plain model of `init_run`'s barrier, written from the rules, for members that don't wait.
 data ClosedRound { names: List<Text>, average: Int }
 
