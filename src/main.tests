@@ -1977,6 +1977,7 @@ data ClosedRound { names: List<Text>, average: Int }
 type Model {
   closed: List<ClosedRound> = [],
   removed: Set<Int> = Set(),  // The rounds whose verdicts are gone.
+  emptied: Set<Int> = Set(),  // The closed rounds whose folders are gone.
   arrived: Set<Text> = Set(),
   locked_out: Set<Text> = Set(),
   open_for: Duration = 0s,  // Since the open round's first result.
@@ -2085,6 +2086,19 @@ fn Model.join(edit self, name: Str, can_write: Bool) -> Answer {
   @report(name, @closed.size, can_write, 0)
 }
 
+fn Model.clear(edit self, last: Int) -> Answer {
+  if last > @closed.size { return Answer { exit_code: 1 } }
+  var stdout = ""
+  for round in 1..=last {
+    has_old_verdict = round != @closed.size and not @removed.has(round)
+    if has_old_verdict or not @emptied.has(round) { stdout.add("cleared {round}\n") }
+    if has_old_verdict { @removed.add(round) }
+    @emptied.add(round)
+  }
+
+  Answer { exit_code: 0, stdout }
+}
+
 fn answer_to(command: Str, can_write: Bool) -> Answer {
   if read_file("state") is not none { remove_file("state") }
   ran = run_command(
@@ -2149,7 +2163,7 @@ fn expect_arrive(edit model: Model, name: Str, round: Int, can_write: Bool) {
 fn take_random_step(edit model: Model, edit rng: random.Rng) {
   name = weights.keys()[rng.below(6)]
   can_write = rng.below(4) > 0
-  match rng.below(22) {
+  match rng.below(23) {
     0 => power_loss()
     1..=3 => {
       wait(4m)
@@ -2160,8 +2174,18 @@ fn take_random_step(edit model: Model, edit rng: random.Rng) {
       round = 1 + rng.below(model.closed.size - 1)
       model.removed.add(round)
       io.remove("run/closed/{round}")
-      if rng.below(2) == 0 { io.remove_tree("run/rounds/{round}") }
+      if rng.below(2) == 0 {
+        model.emptied.add(round)
+        io.remove_tree("run/rounds/{round}")
+      }
+
       expect run_command("show run {round}") == removed(round)
+    }
+    9 => {
+      last = 1 + rng.below(model.open_round())
+      expected = model.clear(last)
+      ran = run_command("clear run {last}")
+      expect Answer { exit_code: ran.exit_code, stdout: ran.stdout } == expected
     }
     else => {
       round = if rng.below(4) > 0 {
