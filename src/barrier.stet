@@ -642,6 +642,36 @@ fn Barrier.latest_verdict(self) -> Verdict? {
 // either. Returns whether it kept the verdict of `last`, as it does if that's the latest: nothing
 // else says that those rounds have closed, or what the open one starts from.
 pub fn Barrier.clear(self, last: Round, report: fn(Round)) -> Bool {
+  claim never uses files except [
+    files.read,
+    io.Folder.open_to_edit,
+    io.sync,
+    io.Folder.sync,
+    Barrier.remove_results,
+    Barrier.remove_verdict,
+    report,
+  ]
+
+  // It removes nothing but rounds' folders and verdicts, and none that's later than `last`.
+  claim before Barrier.remove_results(_, folder, round) {
+    round <= last and is_opened(folder, @rounds_folder())
+  }
+
+  claim before Barrier.remove_verdict(_, folder, round) {
+    round <= last and is_opened(folder, @closed_folder())
+  }
+
+  // The harms: an open round that loses its results, and a barrier that loses its latest verdict.
+  claim before Barrier.remove_results(_, _, _) { found_verdict_from(last) }
+  claim before Barrier.remove_verdict(_, _, round) {
+    found_verdict_from(last) and found_verdict_from(round + 1)
+  }
+
+  // A refusal removes nothing.
+  claim if fails Refusal(_) {
+    Barrier.remove_results never called and Barrier.remove_verdict never called
+  }
+
   latest = @latest_verdict()?.round else 0
   results = open_if_there(@rounds_folder())
   verdicts = open_if_there(@closed_folder())
@@ -663,6 +693,15 @@ pub fn Barrier.clear(self, last: Round, report: fn(Round)) -> Bool {
   last == latest
 }
 
+spec fn is_opened(folder: io.Folder, path: Path) -> Bool {
+  any io.Folder.open_to_edit(asked) returned opened { asked == path and identical(opened, folder) }
+}
+
+// Whether the verdict of this round or a later one has been read.
+spec fn found_verdict_from(round: Int) -> Bool {
+  any Barrier.verdict returned found { found is some(verdict) and verdict.round >= round }
+}
+
 fn open_if_there(path: Path) -> io.Folder? {
   io.Folder.open_to_edit(path) catch io.Error { reason: :missing, .. } { return none }
 }
@@ -678,6 +717,11 @@ const max_removal_retries = 100
 
 // Returns whether there was anything to remove.
 fn Barrier.remove_results(self, rounds: io.Folder, round: Round) -> Bool {
+  claim never uses files except [files.read, io.Folder.remove_tree]
+  claim before io.Folder.remove_tree(folder, name, _) {
+    identical(folder, rounds) and name == "{round}" and Barrier.check_current returned _
+  }
+
   if rounds.stat("{round}") is none { return false }
   var retries = 0
   loop {
@@ -707,6 +751,11 @@ fn left_over(folder: io.Folder, top: Str) -> Text {
 
 // Returns whether there was anything to remove.
 fn Barrier.remove_verdict(self, closed: io.Folder, round: Round) -> Bool {
+  claim never uses files except [files.read, io.Folder.remove]
+  claim before io.Folder.remove(folder, name, _) {
+    identical(folder, closed) and name == "{round}" and Barrier.check_current returned _
+  }
+
   if closed.stat("{round}") is none { return false }
   @check_current()
   closed.remove("{round}", durable: false)

@@ -36,6 +36,7 @@ claim never uses records.publish except [
 ]
 
 claim never uses Barrier.discard_drafts except [Barrier.close]
+claim never uses Barrier.clear except [clear]
 
 // Once a barrier is open, every record is checked to be going into that same barrier.
 claim never uses records.publish except [barrier.create, Barrier.publish]
@@ -299,6 +300,9 @@ fn clear(folder: Path, last: Round) -> u8 {
 }
 
 fn run(command: Command) -> u8 {
+  // Rounds are only cleared out on request, and up to the one that was named.
+  claim before Barrier.clear(_, last, _) { command is :clear(_, named) and last == named }
+
   match command {
     :init(folder, state, options) => init(folder.path(), state.path(), options)
     :join(folder, member, options) => join(folder.path(), member, options)
