@@ -5,6 +5,9 @@
   too, but then the round could close a second time, and the open round's starting state and who is
   aside would be lost (rules 1, 4, 6 and 11). For now it removes all the rest, keeps that one verdict,
   says so on standard error and exits with 0. It could refuse instead, but would then free nothing.
+- Is it enough for rule 8 that a new run gets new `closed` and `rounds` folders? If they're only emptied,
+  a `clear` that was frozen between its check and a removal makes that removal in the new run. Ruling
+  that out would have `init` refuse or wait while a `clear` is running, which the ticket doesn't ask for.
 
 ## Rules that must always hold
 1. Everyone who is told of a round is told the same member list and the same average, whoever closed
