@@ -94,3 +94,83 @@ README.md or NOTES.md names each of these. Each was tried, and could hurt a user
   would make a quorum. It takes a `recall`.
 - **Clearing can refuse a member that was kept, or is booked,** if its verdict goes before it has had
   its answer. It has to `join`, which bug 4's loop doesn't do.
+
+## 2027-01-09, a second look, at 2a6ad9e
+
+The code is the same as above, so those bugs and gaps stand. This review looked elsewhere:
+- `--timeout` while a large round closes, and barriers shared with two older versions of the program.
+- `init`, `join`, `arrive`, `recall` and `clear`, paused before each call that opens, lists, links,
+  removes or syncs. Meanwhile rounds closed or were cleared, or the barrier was removed or replaced.
+- Pipes for the result and `--out`, pauses of 130 s, odd folder names, links that lead `--out` into the
+  barrier, closed standard streams, low `ulimit`s, and a system without locks, inotify or `openat2`.
+  None gave a wrong answer.
+- 800 real members, 30 `init`s at once, 200,000 pairs that are aside, and 50 members beside 100,000
+  verdicts. All were right, and took seconds.
+
+### Bugs, worst first
+
+**1. `clear` goes ahead though the latest verdict is damaged, and removes all that could mend the run.**
+With `--pairs 2 --quorum 1 --deadline 0s` and a state of one number, close three rounds, the last with
+an average of 1.5. Flip one bit, so that the last byte of `run/closed/3` is 0x7f. `show run 3` and `join`
+now say that it's damaged. Run `clear run 3`.
+- Right: exit code 1, the file's name, and nothing removed. NOTES.md says that `clear` "removes nothing
+  if the latest is damaged".
+- Seen: `cleared 1`, `cleared 2`, `cleared 3` and exit code 0. Only `start` and the damaged verdict were
+  left, so no member could get a state. Before `clear`, removing that verdict let round 3 close again
+  from its results.
+
+**2. `--timeout` can make a large round take 20 times as long to close, and is then overrun by as much.**
+Leave every member's result but one pair's. Have each of those members wait for the deadline with
+`meet join run MEMBER --out /dev/null --timeout TIME`, repeated while that exits with 4. On four cores:
+
+| Members, and numbers each | TIME | Closing, with no timeout | With it | Longest single command |
+|-|-|-|-|-|
+| 50, 2 million | 1s | 0.5 s | 5 s | 7 s |
+| 52, 4 million | 1s | 0.9 s | 13 s | 15 s |
+| 100, 10 million | 2s | 3.6 s | 81 s | 88 s |
+
+- Right: the round closes about as fast as with no timeout, since nobody is frozen, and a command gives
+  up at about its TIME. README.md says that "they give up waiting".
+- Seen: the times above, with a draft of the verdict from every member at once. It happens when the
+  timeouts run out during the closing. It needs no loop: 50 `arrive`s with 2 million numbers, and 10s for
+  both `--deadline` and `--timeout`, took 3 to 4 s to close, against 0.4 s.
+
+**3. A command from a removed barrier makes its folder again, and then the new run's `init` is refused.**
+Close round 1 without pair 2. Run `mkfifo p; meet join run 2+ --out p &`, and a second later
+`rm -r run; cat p`. Then `init` again. With 10 million numbers, a plain file for `--out` and `mv run old`
+during the `join` did the same.
+- Right: `join` exits with 1 and changes nothing, and `init` succeeds. This is how Limits says to start a
+  new run.
+- Seen: `join` exited with 1, but left `run/rounds/2`. `init` exited with 1: "a new barrier needs an empty
+  folder". A paused `arrive`, `recall` or booking does it too. If `init` comes first, the empty folders
+  appear in the new barrier, against rule 8, though I saw no harm from that.
+
+**4. One upgraded member ends the older ones, even without `--aside-after`.** Build c024b64, from just
+before that option. With it, make a barrier and leave `1+` waiting. Have today's `1-` close the round.
+- Right: `1+` is told `kept`. Limits only asks for the newer version on a barrier with `--aside-after`.
+- Seen: `1+` exited with 1, saying that the verdict "is damaged". It's sound, and it's the latest, which
+  an operator must never remove. With the option, the older version calls `start` damaged, so it doesn't
+  "wait for every pair" as Limits says.
+
+**5. A member can be told that a closed round is still open.** With `--pairs 2 --quorum 1 --deadline 0s`,
+pause `arrive run 1+ 1 in --out s --timeout 0s` by
+`strace -e trace=getdents64 -e inject=getdents64:delay_exit=2s:when=10`. Meanwhile `1-` closes the round.
+- Right: `kept 1`, as the round closed a second before the answer.
+- Seen: "round 1 is still open" and exit code 4. Repeating the command gives `kept 1`, so it does little harm.
+
+**6. demo/copy.sh refuses a folder that ends in a slash,** as a shell completes it. Run `copy.sh run/ 1+ 1`.
+- Right: the same as for `run`.
+- Seen: exit code 1, "--out can't be inside the barrier's folder".
+
+### More known gaps, for the owner to decide
+Each was tried, and could hurt a user.
+- **Moving `rounds/N` away can give a round two averages,** as README.md warns. I froze a closer just
+  before it saved, closed round 1 with an average of 5, moved `rounds/1`, closed round 2 and ran
+  `clear run 1`. The closer then saved a second verdict, and was told `kept 1` with an average of 2.
+- **A copy from the old run counts in the new one,** if it was computing while the whole folder was
+  replaced. A copy.sh that began from 1000 arrived in a new run that began from 280. Both members were
+  told `kept`, with an average of 552. Limits could say to stop every copy first.
+- **README.md's line for archiving isn't safe to repeat,** though `clear` is. Once the verdict has gone,
+  `meet show run 1 > archive/1 && meet clear run 1` empties `archive/1`, which was the only copy.
+- **Anything in `closed/` that's named by a number passes for a verdict.** After `mkdir run/closed/2026`
+  in round 2, `status` said `round 2027`, and `arrive` said that round 2 had closed.
