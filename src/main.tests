@@ -753,6 +753,9 @@ fn removed(round: Int) -> CommandResult {
   refused("round {round} has closed and its verdict has been removed, so a member has to join")
 }
 
+// How `arrive` is refused for that.
+fn told_to_join(round: Int) -> CommandResult { CommandResult { ..removed(round), exit_code: 5 } }
+
 test "a round whose verdict was removed doesn't close again" with scenarios {
   with_barrier(() => {
     expect run_command(arrival("3+", 1, "8 8") + " --timeout 0s").exit_code == 4
@@ -1679,6 +1682,38 @@ test "clear removes the rounds up to one, and passes over what's gone" with scen
     expect run_command("clear run 11") == cleared([2, 11])
     expect run_command("status run") == CommandResult { stdout: saved_status }
     expect io.list_names("run/closed") == ["12"] and io.list_names("run/rounds") == ["12", "13"]
+  })
+}
+
+const saved_start = `{"ensemble":{"pairs":2,"quorum":1},"deadline_ms":0}` + "\n@@@@@@@@"
+
+// Repeats the `init` with which an earlier version made `saved_start`.
+fn repeat_saved_init() -> CommandResult {
+  run_command("init run - --pairs 2 --quorum 1 --deadline 0s", input: "32.501960784313724\n")
+}
+
+test "a member whose round was cleared can tell that from other refusals, and join" with scenarios {
+  with_machine(() => {
+    write_file("run/start", saved_start)
+    for round in 1..=2 {
+      header = `{"round":` + "{round}" + `,"pairs":[1],"absences":[]}`
+      write_file("run/closed/{round}", "{header}\n@@@@@@@@")
+      for name in ["1+", "1-"] { plant_result(name, round, "@@@@@@@@") }
+    }
+
+    expect run_command("clear run 1") == cleared([1])
+    expect run_command(arrival("2-", 1, "8") + " --timeout 0s") == told_to_join(1)
+    expect run_command(arrival("2-", 3, "8") + " --timeout 0s")
+      == refused("this member was left behind, and has to join before round 3")
+    expect run_command("join run 2- --out state --timeout 0s")
+      == CommandResult { stdout: "excluded 2\nmembers 1+ 1-\nnext 3\n" }
+    expect repeat_saved_init() == CommandResult {}
+
+    // A draft doesn't show that anyone is still closing.
+    plant_result("1+", 3, "@@@@@@@@")
+    write_file("run/rounds/3/draft-0123456789abcdef0123456789abcdef", "")
+    expect run_command(arrival("1-", 3, "32") + " --timeout 0s")
+      == CommandResult { stdout: "kept 3\nmembers 1+ 1-\nnext 4\n" }
   })
 }
 
