@@ -317,6 +317,11 @@ fn run(command: Command) -> u8 {
 }
 
 fn main() -> u8 {
+  // A member's loop can tell by the exit code alone that its round was cleared out.
+  claim (result == 5) == any arrive(_, _, round, _, _) failed cause {
+    cause is VerdictRemoved(removed) and removed.round == round
+  }
+
   command = cli.read<Command>("meet") catch e { return cli.report(e) }
   run(command) catch e {
     is_timeout = e is meeting.StillOpen(_) | meeting.StillAside(_)

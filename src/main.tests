@@ -2101,7 +2101,8 @@ fn Model.report(edit self, name: Str, round: Int, can_write: Bool, if_excluded: 
 }
 
 fn Model.arrive(edit self, name: Str, round: Int, can_write: Bool) -> Answer {
-  if round > @open_round() or @removed.has(round) { return Answer { exit_code: 1 } }
+  if round > @open_round() { return Answer { exit_code: 1 } }
+  if @removed.has(round) { return Answer { exit_code: 5 } }
   if round == @open_round() {
     if @locked_out.has(name) or @is_aside(pair_of(name)) { return Answer { exit_code: 1 } }
     @arrived.add(name)
