@@ -22,7 +22,8 @@
    always finite. It's the exact mean if that's a double, and otherwise one of the two doubles on
    either side of it, so at most one step from the nearest.
 6. A straggler is told that it was excluded, and gets a shared state for a later round. If its pair
-   is aside, that waits until the pair is called back, and meanwhile it can't leave a result.
+   is aside, that waits until the pair is called back, and meanwhile it can't leave a result. In
+   demo/copy.sh's loop it gets that state whenever old rounds are cleared.
 7. A copy that dies or freezes, at any point, can't keep the others from closing the round.
 8. A command keeps to the barrier that it opened. It never changes a later one in the same folder, or
    answers from it.

@@ -17,7 +17,10 @@ report=$("$MEET" join "$folder" "$member" --out "$state")
 while round=${report##*next }; [ "$round" -le "$rounds" ]; do
   model
 
-  # 3 means that this copy was left behind. It goes on all the same, from the state that it's given.
-  report=$("$MEET" arrive "$folder" "$member" "$round" "$result" --out "$state") || [ $? = 3 ]
+  report=$("$MEET" arrive "$folder" "$member" "$round" "$result" --out "$state") || case $? in
+    3) ;;  # This copy was left behind. It goes on all the same, from the state that it's given.
+    5) report=$("$MEET" join "$folder" "$member" --out "$state") ;;  # Its round was cleared out.
+    *) exit 1 ;;
+  esac
   echo "$member:" $report
 done

@@ -109,6 +109,7 @@ claim before Barrier.note_restart(place, round, _) {
 
 const excluded_code: u8 = 3
 const timeout_code: u8 = 4
+const must_join_code: u8 = 5
 
 // A repeating barrier in a folder, at which paired copies of a model average their numbers.
 type Command =
@@ -128,6 +129,10 @@ type Command =
   | clear(folder: cli.File, round: Round)
 
 Command is cli.Cli
+
+fn Command.arrives_for(self, round: Round) -> Bool {
+  self is :arrive(_, _, own_round, _, _) and own_round == round
+}
 
 data Init {
   pairs: Pair,          // how many pairs of members there are
@@ -324,7 +329,12 @@ fn main() -> u8 {
 
   command = cli.read<Command>("meet") catch e { return cli.report(e) }
   run(command) catch e {
-    is_timeout = e is meeting.StillOpen(_) | meeting.StillAside(_)
-    io.report(if is_timeout { timeout_code } else { 1 }, "meet: {e}")
+    code = match e {
+      meeting.StillOpen(_) | meeting.StillAside(_) => timeout_code
+      VerdictRemoved(removed) if command.arrives_for(removed.round) => must_join_code
+      else => 1
+    }
+
+    io.report(code, "meet: {e}")
   }
 }

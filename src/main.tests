@@ -765,7 +765,7 @@ test "a round whose verdict was removed doesn't close again" with scenarios {
     write_file("state3-", "mine")
 
     before = names_below("run")
-    expect run_command(arrival("3-", 1, "32 32") + " --timeout 0s") == removed(1)
+    expect run_command(arrival("3-", 1, "32 32") + " --timeout 0s") == told_to_join(1)
     expect run_command("show run 1") == removed(1)
     expect names_below("run") == before and read_file("state3-") == "mine"
 
@@ -790,7 +790,7 @@ test "a verdict that's left among removed ones still stands" with scenarios {
     for round in 1..=4 { close_with_two_pairs(round, "{round} 0") }
     for round in 2..=3 { remove_file("run/closed/{round}") }
     for round in 1..=3 { io.remove_tree("run/rounds/{round}") }
-    expect run_command(arrival("1+", 3, "32 32") + " --timeout 0s") == removed(3)
+    expect run_command(arrival("1+", 3, "32 32") + " --timeout 0s") == told_to_join(3)
     expect run_command(arrival("3+", 1, "32 32"))
       == CommandResult { exit_code: 3, stdout: exclusion(1, 5) }
     expect run_command("join run 1+ --out state").stdout == "kept 4\nmembers 1+ 1- 2+ 2-\nnext 5\n"
@@ -808,7 +808,7 @@ test "a barrier that was saved and cleared out before removal was allowed still 
     ]
     for (name, header) in saved { write_file("run/{name}", "{header}\n@@@@@@@@") }
 
-    expect run_command(arrival("1+", 3, "32") + " --timeout 0s") == removed(3)
+    expect run_command(arrival("1+", 3, "32") + " --timeout 0s") == told_to_join(3)
     expect run_command(arrival("3+", 1, "32") + " --timeout 0s")
       == CommandResult { exit_code: 3, stdout: exclusion(1, 5) }
     expect run_command("status run").stdout.starts_with("round 5\n")
@@ -833,8 +833,8 @@ test "a suspended waiter whose verdict was removed is told to join" with scenari
     if each(false, true) { io.remove_tree("run/rounds/1") }
 
     for waiter in [arriving, joining] { waiter.signal(:cont) }
-    expect_ends([arriving], 1, "")
-    expect arriving.stderr() == removed(1).stderr and read_file("state3+") is none
+    expect_ends([arriving], 5, "")
+    expect arriving.stderr() == told_to_join(1).stderr and read_file("state3+") is none
     expect_ends([joining], 0, exclusion(2, 3))
     expect read_file("state") == "2\n0\n" and io.list_names("run/closed") == ["2"]
   })
@@ -860,8 +860,8 @@ test "a waiter that was only briefly suspended notices a removed verdict at once
     io.remove("run/closed/1")
     io.remove_tree("run/rounds/1")
     waiter.signal(:cont)
-    expect_ends([waiter], 1, "")
-    expect waiter.stderr() == removed(1).stderr
+    expect_ends([waiter], 5, "")
+    expect waiter.stderr() == told_to_join(1).stderr
   })
 }
 
@@ -888,7 +888,7 @@ test "wherever a closer is frozen, it can't bring back a verdict that was remove
     if step == 240 { expect shown is none }  // So no step was left out.
     (listed, average) = (shown else return).cut('\n')
     expect io.list_names("run/closed") == ["2"]
-    if slow == removed(1) {
+    if slow == told_to_join(1) {
       expect read_file("state3-") is none
     } else {
       expect slow == CommandResult { stdout: "kept 1\n{listed}\nnext 2\n" }
@@ -919,7 +919,8 @@ fn expect_outlasts_clearing(command: Str, steps: Int, cleared: [Int], answers: [
     )
 
     if step == steps { expect others is none }  // So no step was left out.
-    expect slow.stderr.contains("verdict has been removed") == (slow.exit_code == 1)
+    refusal_code = if command.starts_with("arrive") { 5 } else { 1 }
+    expect slow.stderr.contains("verdict has been removed") == (slow.exit_code == refusal_code)
     answer = Answer { exit_code: slow.exit_code, stdout: slow.stdout, state: read_file("state") }
     expect answers.has(answer)
   })
@@ -950,7 +951,7 @@ test "a round doesn't need the verdict before it once it has its own" with scena
 test "arrive tells all of a verdict that's being removed, or nothing" with scenarios {
   set_time_limit(120s)
   told = Answer { exit_code: 0, stdout: "kept 2\nmembers 1+ 1- 2+ 2-\nnext 3\n", state: "2\n0\n" }
-  answers = [told, Answer { exit_code: 1 }]
+  answers = [told, Answer { exit_code: 5 }]
   expect_outlasts_clearing("arrive run 2+ 2 late --out state", 90, [1, 2, 3], answers)
 }
 
@@ -1385,14 +1386,15 @@ test "a booked arrive is refused once its verdict has gone, and a join waits on"
     is_suspended = each(false, true)
     if is_suspended { arriving.signal(:stop) }
     clear_out(1)
-    if not is_suspended { expect_ends([arriving], 1, "") }
-    expect run_command(arrival("3-", 1, "900 900")) == removed(1)
+    if not is_suspended { expect_ends([arriving], 5, "") }
+    expect run_command(arrival("3-", 1, "900 900")) == told_to_join(1)
     expect are_waiting([joining]) and third_pair() == "booked aside"
 
     expect run_command("recall run 3").stdout == "next 3\n"
     if is_suspended { arriving.signal(:cont) }
-    expect_ends([arriving], 1, "")
-    expect arriving.stderr() == booking_notice + removed(1).stderr and read_file("state3+") is none
+    expect_ends([arriving], 5, "")
+    expect arriving.stderr() == booking_notice + told_to_join(1).stderr
+      and read_file("state3+") is none
     expect_ends([joining], 0, exclusion(2, 3))
   })
 }
@@ -1999,7 +2001,7 @@ test "a closer that's frozen at any step can't bring back what clear removed" wi
     if step == 240 { expect shown is none }  // So no step was left out.
     (listed, average) = (shown else return).cut('\n')
     expect io.list_names("run/closed") == ["2"]
-    if slow != removed(1) {
+    if slow != told_to_join(1) {
       expect slow == CommandResult { stdout: "kept 1\n{listed}\nnext 2\n" }
       expect read_file("state3-") == average
     }

@@ -31,7 +31,7 @@ def live(name):
         else:
             time.sleep(rng.uniform(0, 0.05) if rng.random() < 0.3 else 0)
             ran = meet(f"arrive run {name} {round} - {options}", str(round + int(name[-1] + "1")))
-        is_removed = round is not None and ran.returncode == 1 and "verdict has been removed" in ran.stderr
+        is_removed = round is not None and ran.returncode == 5 and "verdict has been removed" in ran.stderr
         if ran.returncode == 4 or is_removed:
             round = None
             continue

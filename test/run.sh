@@ -64,9 +64,9 @@ done
 rm long/closed/1
 kill -CONT $waiter
 trap - EXIT
-expect_exit 1 wait $waiter
+expect_exit 5 wait $waiter
 expect_text leftover 'verdict has been removed'
-expect_exit 1 "$PROGRAM" arrive long 2- 1 first --out unwritten
+expect_exit 5 "$PROGRAM" arrive long 2- 1 first --out unwritten
 expect_text err 'has to join'
 [ ! -e unwritten ]
 [ "$(ls long/closed)" = 2 ]
