@@ -1788,6 +1788,20 @@ test "clear removes a damaged verdict, but doesn't take one for the latest" with
   })
 }
 
+test "clear spares what a verdict with a damaged number can be made again from" with scenarios {
+  with_barrier(() => {
+    for round in 1..=3 { close_with_two_pairs(round, "1 1.5") }
+    var verdict = read_file_bytes("run/closed/3") else panic("it has closed")
+    verdict[verdict.size - 1] = 0x7f
+    write_file("run/closed/3", verdict)
+    expect run_command("clear run 3") == refused(`"run/closed/3" is damaged`)
+
+    remove_file("run/closed/3")
+    expect run_command("join run 1+ --out state").stdout.starts_with("kept 3\n")
+    expect read_file("state") == "1\n1.5\n"
+  })
+}
+
 test "a round's folder goes whole, and no link is followed" with scenarios {
   with_saved_rounds(() => {
     for name in ["rounds/9/plots/a/b", "rounds/9/.notes", "archive/8", "archive/7/a"] {
