@@ -697,9 +697,17 @@ spec fn is_opened(folder: io.Folder, path: Path) -> Bool {
   any io.Folder.open_to_edit(asked) returned opened { asked == path and identical(opened, folder) }
 }
 
-// Whether the verdict of this round or a later one has been read.
+// Whether the verdict of this round or a later one has been read, down to its last number.
 spec fn found_verdict_from(round: Int) -> Bool {
-  any Barrier.verdict returned found { found is some(verdict) and verdict.round >= round }
+  any Barrier.open_verdict returned found {
+    found is some(verdict) and verdict.header.round >= round and was_read_whole(verdict)
+  }
+}
+
+spec fn was_read_whole(verdict: Record<Verdict>) -> Bool {
+  every index in 0..records.block_count(verdict.count) {
+    any Record<Verdict>.block(from, at) returned _ { identical(from, verdict) and at == index }
+  }
 }
 
 fn open_if_there(path: Path) -> io.Folder? {

@@ -1802,6 +1802,37 @@ test "clear spares what a verdict with a damaged number can be made again from" 
   })
 }
 
+test "clear refuses a latest verdict just when show calls it damaged" with scenarios {
+  with_machine(() => {
+    stored = "@@@@@@@@".repeat(8192 + 2)
+    write_file("run/start", saved_start.replace("@@@@@@@@", stored))
+    write_file("run/closed/1", `{"round":1,"pairs":[1]}` + "\n{stored}")
+    for round in 1..=2 { plant_result("1+", round) }
+
+    // The damage is in the header, or at either end of a block of numbers.
+    header = `{"round":2,"pairs":[1]}` + "\n"
+    var verdict = concat([header, stored])
+    at = each(
+      List.filled_by(header.size, i => i) + [0, 8191, 8192, 8193].map(i => header.size + 8 * i)
+    )
+    match each("cut", "flipped", "infinite", "not a number") {
+      "cut" => verdict.truncate(at)
+      "flipped" => verdict[at] ^= 1
+      "infinite" => for i, byte in F64.infinity().bits().le_bytes() { verdict[at + i] = byte }
+      else => for i in 0..8 { verdict[at + i] = 0xff }
+    }
+
+    write_file("run/closed/2", verdict)
+    shown = run_command("show run 2")
+    if shown.exit_code == 0 { return expect_clears_only(1, [1]) }
+    damaged = refused(`"run/closed/2" is damaged`)
+    expect shown.stderr == damaged.stderr
+    before = files_in("run")
+    for round in 1..=3 { expect run_command("clear run {round}") == damaged }
+    expect files_in("run") == before
+  })
+}
+
 test "a round's folder goes whole, and no link is followed" with scenarios {
   with_saved_rounds(() => {
     for name in ["rounds/9/plots/a/b", "rounds/9/.notes", "archive/8", "archive/7/a"] {
