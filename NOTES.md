@@ -1,10 +1,6 @@
 # Notes
 
 ## Open questions
-- What should `clear` do when ROUND is the latest closed round? The ticket has it remove that verdict
-  too, but then the round could close a second time, and the open round's starting state and who is
-  aside would be lost (rules 1, 4, 6 and 11). For now it removes all the rest, keeps that one verdict,
-  says so on standard error and exits with 0. It could refuse instead, but would then free nothing.
 - Is it enough for rule 8 that a new run gets new `closed` and `rounds` folders? If they're only emptied,
   a `clear` that was frozen between its check and a removal makes that removal in the new run. Ruling
   that out would have `init` refuse or wait while a `clear` is running, which the ticket doesn't ask for.
@@ -32,7 +28,8 @@
     are and whoever crashes.
 11. Clearing out old results and verdicts changes nothing about who is aside, booked or called back.
 12. `clear` removes and changes nothing of a round later than ROUND.
-13. `clear` removes nothing but rounds' folders and verdicts.
+13. `clear` removes nothing but rounds' folders and verdicts, and never the latest verdict.
+14. `clear` removes nothing while the latest verdict is damaged.
 
 ## Other rules that a user would notice
 - The deadline starts with the round's first result, so that copies which sit in a batch queue, or a
@@ -66,7 +63,7 @@
   can't do so stops with the name, and the round stays open.
 - `clear` goes by the names that the program gives, so `rounds/07` and `closed/7.bak` stay. If
   `rounds/7` is itself a link or a file, just that is removed.
-- `clear` removes a damaged verdict like any other, but removes nothing if the latest is damaged.
+- `clear` removes a damaged verdict like any other, unless it's the latest.
 - A `clear` that's stopped by the disk has printed the rounds that it finished, and not the one that
   it stopped in. Two that run at once may both print a round.
 - A slow member can make a cleared round's folder again. That counts for nothing, and the next `clear`

@@ -630,11 +630,23 @@ pub fn Barrier.latest_opening_roll(self) -> Roll {
   }
 }
 
-// Returns the verdict that opened the open round, or none if no round has closed.
+// Returns the verdict that opened the open round, or none if no round has closed. Fails if any of
+// it is damaged, including its average.
 fn Barrier.latest_verdict(self) -> Verdict? {
+  claim if succeeds and result is some(verdict) { found_verdict_from(verdict.round) }
+
   loop {
     round = @open_round() catch io.Error { reason: :missing, .. } { 1 }
-    return @verdict_before(round) catch VerdictRemoved(_) { continue }
+    if round == 1 { return none }
+    found = @open_verdict(round - 1) catch VerdictRemoved(_) { continue }
+    record = take found else fail Refusal.not_open(round)
+    for index in 0..records.block_count(record.count) {
+      invariant were_read(record, index)
+
+      _ = record.block(index)
+    }
+
+    return record.header
   }
 }
 
@@ -700,12 +712,14 @@ spec fn is_opened(folder: io.Folder, path: Path) -> Bool {
 // Whether the verdict of this round or a later one has been read, down to its last number.
 spec fn found_verdict_from(round: Int) -> Bool {
   any Barrier.open_verdict returned found {
-    found is some(verdict) and verdict.header.round >= round and was_read_whole(verdict)
+    found is some(verdict)
+      and verdict.header.round >= round
+      and were_read(verdict, records.block_count(verdict.count))
   }
 }
 
-spec fn was_read_whole(verdict: Record<Verdict>) -> Bool {
-  every index in 0..records.block_count(verdict.count) {
+spec fn were_read(verdict: Record<Verdict>, blocks: Int) -> Bool {
+  every index in 0..blocks {
     any Record<Verdict>.block(from, at) returned _ { identical(from, verdict) and at == index }
   }
 }
