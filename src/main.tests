@@ -979,6 +979,35 @@ test "a waiter that's left from an earlier run can't close the new run's round" 
   })
 }
 
+const half_removed =
+  refused("that folder has only part of a barrier, so remove the whole folder to start a new run")
+
+test "a new run can't begin on the start that an old waiter still holds" with scenarios {
+  with_machine(() => {
+    init = "init run first --pairs 2 --quorum 1 --deadline 3s"
+    expect run_command(init) == CommandResult {}
+    leftover = start_waiters("1+", 1, "999 999")
+    wait(3.5s)
+    for name in ["closed", "rounds"] { io.remove_tree("run/{name}") }
+    expect run_command(init) == half_removed
+
+    io.remove_tree("run")
+    expect run_command(init) == CommandResult {}
+    waiters = start_waiters("1+ 1-", 1)
+    wait(3s - 1ms)
+    expect are_waiting(waiters)
+    expect_ends(leftover, 1, "")
+    expect_ends(waiters, 0, "kept 1\nmembers 1+ 1-\nnext 2\n")
+  })
+}
+
+test "nor on a start that an earlier version left" with scenarios {
+  with_machine(() => {
+    write_file("run/start", saved_start)
+    expect repeat_saved_init() == half_removed and io.list_names("run") == ["start"]
+  })
+}
+
 // Puts another barrier in the place of `run`, with no pair 3 and with other numbers.
 fn start_again(keeps_old: Bool, arrivals: Str) {
   if keeps_old { io.rename("run", "old") } else { io.remove_tree("run") }
