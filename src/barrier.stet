@@ -107,6 +107,12 @@ pub VerdictRemoved is Shown {
 
 // Creates a barrier. It's safe to repeat with the same arguments, even at the same time.
 pub fn create(top: Path, plan: Plan, state: [Finite]) {
+  // Commands know their run by its start, so new rounds only begin in a folder that had none.
+  claim before io.make_folders(folder, _) {
+    folder == top
+      or any io.list_names(listed) returned names { listed == top and not names.has("start") }
+  }
+
   if state.is_empty() { fail Refusal.no_numbers }
   io.make_folders(top)
 

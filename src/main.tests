@@ -1008,6 +1008,40 @@ test "nor on a start that an earlier version left" with scenarios {
   })
 }
 
+test "whichever folder a barrier has lost, any init refuses it and changes nothing" with scenarios {
+  with_barrier(() => {
+    if each(false, true) { close_without_waiting(1) }
+    stand_in = each("nothing", "file", "dead link")
+    for name in each("closed", "rounds", "closed rounds").words() {
+      io.remove_tree("run/{name}")
+      if stand_in == "file" { write_file("run/{name}", "") }
+      if stand_in == "dead link" { file_details.make_symlink("nowhere", "run/{name}") }
+    }
+
+    before = (names_below("run"), files_in("run"))
+    for init in [init_run, init_run.replace("first", "other"), init_run.replace("10m", "9m")] {
+      expect run_command(init) == half_removed
+    }
+
+    expect (names_below("run"), files_in("run")) == before
+  })
+}
+
+test "a repeated init doesn't make the folders again, at whatever step they go" with scenarios {
+  with_barrier(() => {
+    step = each(1..=80)
+    (_, seen) = sim.pause_at_file_operation(
+      step,
+      1h,
+      () => run_command(init_run),
+      _ => for name in ["closed", "rounds"] { io.remove_tree("run/{name}") },
+    )
+
+    if step == 80 { expect seen is none }  // So no step was left out.
+    if seen is not none { expect io.list_names("run") == ["start"] }
+  })
+}
+
 // Puts another barrier in the place of `run`, with no pair 3 and with other numbers.
 fn start_again(keeps_old: Bool, arrivals: Str) {
   if keeps_old { io.rename("run", "old") } else { io.remove_tree("run") }
