@@ -1,9 +1,7 @@
 # Notes
 
 ## Open questions
-- Is it enough for rule 8 that a new run gets new `closed` and `rounds` folders? If they're only emptied,
-  a `clear` that was frozen between its check and a removal makes that removal in the new run. Ruling
-  that out would have `init` refuse or wait while a `clear` is running, which the ticket doesn't ask for.
+None.
 
 ## Rules that must always hold
 1. Everyone who is told of a round is told the same member list and the same average, whoever closed
@@ -22,7 +20,7 @@
    demo/copy.sh's loop it gets that state whenever old rounds are cleared.
 7. A copy that dies or freezes, at any point, can't keep the others from closing the round.
 8. A command keeps to the barrier that it opened. It never changes a later one in the same folder, or
-   answers from it.
+   answers from it. So `init` never makes `closed` or `rounds` again beside an old `start`.
 9. A disk on which a round could close twice is refused.
 10. A pair whose members are both booked is called back within two closings, however fast the others
     are and whoever crashes.

@@ -61,6 +61,7 @@ pub type Refusal =
   | no_barrier
   | folder_in_use
   | other_barrier
+  | partly_removed
   | no_numbers
   | no_such_pair(Pair, pairs: Pair)
   | wrong_size(found: Size, expected: Size)
@@ -76,6 +77,8 @@ pub Refusal is Shown {
       :no_barrier => "there's no barrier in that folder"
       :folder_in_use => "a new barrier needs an empty folder"
       :other_barrier => "that folder has a barrier with another plan or starting state"
+      :partly_removed =>
+        "that folder has only part of a barrier, so remove the whole folder to start a new run"
       :no_numbers => "the starting state has no numbers"
       :no_such_pair(pair, pairs) => "there's no pair {pair}: the last one is {pairs}"
       :wrong_size(found, expected) => "expected {expected} numbers, but found {found}"
@@ -118,20 +121,22 @@ pub fn create(top: Path, plan: Plan, state: [Finite]) {
 
   // Rounds that are left from another run would pass for this one's. The start is looked for last,
   // since a barrier that was created meanwhile may have rounds already.
-  if not is_unused(top) {
+  if is_unused(top) {
+    io.make_folders("{top}/closed")
+    io.make_folders("{top}/rounds")
+  } else {
     if not io.exists(start_file(top).path()) { fail Refusal.folder_in_use }
-    check_same_start(top, plan, state)
+    check_same_barrier(top, plan, state)
   }
 
-  io.make_folders("{top}/closed")
-  io.make_folders("{top}/rounds")
   if not records.publish(start_file(top), "{top}/rounds", plan, add => add(state)) {
-    check_same_start(top, plan, state)
+    check_same_barrier(top, plan, state)
   }
 }
 
-fn check_same_start(top: Path, plan: Plan, state: [Finite]) {
+fn check_same_barrier(top: Path, plan: Plan, state: [Finite]) {
   start = open_start(top)
+  if not (is_folder("{top}/closed") and is_folder("{top}/rounds")) { fail Refusal.partly_removed }
   if json.encode(start.header) != json.encode(plan) or not start.holds(state) {
     fail Refusal.other_barrier
   }
@@ -140,9 +145,13 @@ fn check_same_start(top: Path, plan: Plan, state: [Finite]) {
 // Whether the folder has nothing but what an unfinished `create` leaves.
 fn is_unused(top: Path) -> Bool {
   io.list_names(top).all(name => {
-    name is "closed" | "rounds" and io.list_names("{top}/{name}").all(records.is_draft)
+    name is "closed" | "rounds"
+      and is_folder("{top}/{name}")
+      and io.list_names("{top}/{name}").all(records.is_draft)
   })
 }
+
+fn is_folder(path: Path) -> Bool { io.stat(path)?.kind == :folder }
 
 fn start_file(top: Path) -> Location { Location { folder: top, name: "start" } }
 
