@@ -1146,6 +1146,27 @@ test "a verdict that's misplaced, cut short or not finite is reported, and never
   })
 }
 
+const damaged_start = refused(`"run/start" is damaged`)
+
+fn cut_start(size: Size) { io.open_to_write("run/start").resize(size) }
+
+test "a starting state that's cut between two numbers isn't handed out" with scenarios {
+  with_machine(() => {
+    write_file("first", numbers_from(1, 10_000))
+    expect run_command(init_run.replace("10m", "10s")) == CommandResult {}
+    cut_start(4096)
+    expect run_command("join run 1+ --out state") == damaged_start and read_file("state") is none
+  })
+}
+
+test "nor is one from an earlier version that has no number left" with scenarios {
+  with_machine(() => {
+    write_file("run/start", saved_start.trim_suffix("@@@@@@@@"))
+    for name in ["closed", "rounds"] { write_file("run/{name}/notes", "hello\n") }
+    expect run_command("join run 1+ --out state --timeout 0s") == damaged_start
+  })
+}
+
 test "a restart that was copied from another member lets nobody in" with scenarios {
   with_barrier(() => {
     close_with_two_pairs(1, "1 1")
