@@ -160,6 +160,8 @@ fn open_start(top: Path) -> Record<Plan> {
 }
 
 pub fn open(top: Path) -> Barrier {
+  claim if succeeds { result.size > 0 }
+
   start = open_start(top)
   io.sync(top)  // Its creator may have been killed before it made the start durable.
   Barrier { top, plan: start.header, size: start.count, start }

@@ -1167,6 +1167,35 @@ test "nor is one from an earlier version that has no number left" with scenarios
   })
 }
 
+test "wherever a start is cut, every command stops and changes nothing" with scenarios {
+  set_time_limit(120s)
+  with_barrier(() => {
+    round = each(1, 2)
+    if round == 2 { close_without_waiting(1) }
+    waiter = start_command(arrival("1+", round, "1 2"))
+    wait(1s)
+    cut_start(each(0..io.read("run/start").size))
+    before = files_in("run")
+    expect_ends([waiter], 1, "")
+    expect waiter.stderr() == damaged_start.stderr
+
+    commands = [
+      "join run 1- --out state1-",
+      arrival("1-", round, "1 2"),
+      "recall run 1",
+      "status run",
+      "show run 1",
+      "clear run 1",
+    ]
+    for command in commands { expect run_command(command) == damaged_start }
+    for state in ["280 0.5", "280"] {
+      expect run_command(init_run.replace("first", "-"), input: state).exit_code == 1
+    }
+
+    expect files_in("run") == before and read_file("state1-") is none
+  })
+}
+
 test "a restart that was copied from another member lets nobody in" with scenarios {
   with_barrier(() => {
     close_with_two_pairs(1, "1 1")
