@@ -89,5 +89,5 @@ None.
 - A closer that dies delays the others by up to half a second. One that freezes delays them by about
   5 seconds, and then another takes over.
 - A damaged file stops each command that needs it, with its name. For a result, remove the file, and
-  its member can leave it again.
+  its member can leave it again. A `start` that's cut short also stops the members that are waiting.
 - Files follow the umask, so members that run as different users need one that lets them share.

@@ -25,7 +25,13 @@ import ./roll { Absence, Absences, Count, Roll }
 
 pub type Round = Int where it >= 1
 
-pub data Plan { ensemble: Ensemble, deadline_ms: time.Milliseconds, aside_after: Count? }
+pub data Plan {
+  ensemble: Ensemble,
+  deadline_ms: time.Milliseconds,
+  aside_after: Count?,
+  size: Size?,  // How many numbers the starting state has. Earlier versions didn't save this.
+}
+
 pub Plan is Json { is_saved = true }
 
 // Only the latest verdict is sure to stay, so each carries forward all that's known of absences.
@@ -110,6 +116,8 @@ pub VerdictRemoved is Shown {
 
 // Creates a barrier. It's safe to repeat with the same arguments, even at the same time.
 pub fn create(top: Path, plan: Plan, state: [Finite]) {
+  proved require plan.size == state.size
+
   // Commands know their run by its start, so new rounds only begin in a folder that had none.
   claim before io.make_folders(folder, _) {
     folder == top
@@ -137,7 +145,8 @@ pub fn create(top: Path, plan: Plan, state: [Finite]) {
 fn check_same_barrier(top: Path, plan: Plan, state: [Finite]) {
   start = open_start(top)
   if not (is_folder("{top}/closed") and is_folder("{top}/rounds")) { fail Refusal.partly_removed }
-  if json.encode(start.header) != json.encode(plan) or not start.holds(state) {
+  expected = Plan { ..plan, size: start.header.size }  // `holds` compares the sizes.
+  if json.encode(start.header) != json.encode(expected) or not start.holds(state) {
     fail Refusal.other_barrier
   }
 }
@@ -156,11 +165,15 @@ fn is_folder(path: Path) -> Bool { io.stat(path)?.kind == :folder }
 fn start_file(top: Path) -> Location { Location { folder: top, name: "start" } }
 
 fn open_start(top: Path) -> Record<Plan> {
-  records.open<Plan>(start_file(top)) else fail Refusal.no_barrier
+  start = records.open<Plan>(start_file(top)) else fail Refusal.no_barrier
+  if start.count == 0 { fail start.damaged() }
+  if start.header.size is some(size) and start.count != size { fail start.damaged() }
+  start
 }
 
 pub fn open(top: Path) -> Barrier {
   claim if succeeds { result.size > 0 }
+  claim if succeeds and result.plan.size is some(saved) { result.size == saved }
 
   start = open_start(top)
   io.sync(top)  // Its creator may have been killed before it made the start durable.

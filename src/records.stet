@@ -48,8 +48,12 @@ pub fn open<T: Json + Owned>(at: Location) -> Record<T>? {
 pub fn Record.damaged(self) -> Damaged { Damaged { name: @file.name } }
 
 // Whether a name still leads to this very record. No other file can pass for one that's open.
+// Fails if the record is there, but has been cut short since it was opened.
 pub fn Record.is_at(self, at: Location) -> Bool {
-  io.stat(at.path()) is some(there) and there.is_same_file(@file.stat())
+  there = io.stat(at.path()) else return false
+  if not there.is_same_file(@file.stat()) { return false }
+  if there.size < @start + @count * stored_size { fail @damaged() }
+  true
 }
 
 pub fn block_count(count: Size) -> Size { count.ceil_div(block_size) }
