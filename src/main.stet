@@ -78,6 +78,12 @@ claim before Barrier.close(_, _, _, _) {
   after closer.time_left returned _ { Barrier.arrived called }
 }
 
+// However soon it has to give up, nobody works out an average without a turn, if the disk has
+// locks.
+claim before Barrier.close(_, _, _, _) {
+  last io.lock returned _ or io.lock failed io.Error { reason: :unsupported, .. }
+}
+
 // A round's deadline only starts once the round has a result.
 claim before Barrier.start_clock(_, round) {
   Barrier.leave(round: round) returned _

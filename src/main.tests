@@ -467,6 +467,101 @@ test "a member that doesn't wait at all still gets past a frozen closer" with sc
   })
 }
 
+// Repeats a `join` of 1+ until round 1 has closed, and returns how long that took.
+fn time_to_close(timeout: Duration) -> Duration {
+  began = Clock.monotonic()
+  loop {
+    asked = Clock.monotonic()
+    ran = run_command("join run 1+ --out state1+ --timeout {timeout}")
+    expect Clock.monotonic() - asked < timeout + 200ms
+    expect Clock.monotonic() - began < 6s
+    if ran.exit_code == 0 { return Clock.monotonic() - began }
+    expect ran.exit_code == 4 and ran.stdout == ""
+    wait(500ms)
+  }
+}
+
+fn drafts(round: Int) -> List<Text> {
+  io.list_names("run/rounds/{round}").filter(name => name.starts_with("draft-"))
+}
+
+test "short timeouts leave a closer alone for 5 seconds, at whatever step it freezes"
+    with scenarios {
+  set_time_limit(120s)
+  with_overdue_round(() => {
+    step = each(1..=200)
+    (timeout, dies) = each((0s, false), (1s, false), (0s, true))
+    (_, seen) = sim.pause_at_file_operation(
+      step,
+      1h,
+      () => run_command("join run 1- --out state1-"),
+      caller => {
+        if dies { sim.kill(caller) }
+        is_closing = not drafts(1).is_empty() and not io.exists("run/closed/1")
+        taken = time_to_close(timeout)
+        if dies { expect taken < 200ms } else if is_closing { expect taken > 4.5s }
+      },
+    )
+
+    if step == 200 { expect seen is none }  // So no step was left out.
+  })
+}
+
+// Starts a waiter, and freezes it as soon as it's working out a round's average.
+fn frozen_closer(name: Str, round: Int = 1) -> HostProcess {
+  earlier = drafts(round)
+  waiter = start_command("join run {name} --out state{name}")
+  while drafts(round) == earlier {
+    expect are_waiting([waiter])
+    wait(100us)
+  }
+
+  waiter.signal(:stop)
+  waiter
+}
+
+// Round 1 has every result and its clock, and nobody is waiting in it.
+fn with_full_round(scene: fn()) {
+  with_barrier(() => {
+    leave("1+ 1- 2+ 2- 3+", 1)
+    plant_result("3-", 1)
+    scene()
+  })
+}
+
+test "whoever takes over gets 5 seconds too, whatever became of the first closer" with scenarios {
+  with_full_round(() => {
+    fate = each("stays frozen", "dies first", "dies later")
+    first = frozen_closer("2+")
+    if fate == "dies first" { first.signal(:kill) }
+    wait(each(5.1s, 20s))
+    _ = frozen_closer("2-")
+    if fate == "dies later" { first.signal(:kill) }
+    expect time_to_close(each(0s, 1ms, 1s, 4s, 1h)) > 4.5s
+  })
+}
+
+test "a clock that jumps doesn't keep short timeouts behind a frozen closer" with scenarios {
+  with_full_round(() => {
+    _ = frozen_closer("2+")
+    move_clock(each(24h, 0s - 24h))
+    _ = time_to_close(each(0s, 1h))
+  })
+}
+
+test "a booked member's timeout leaves a closer alone too, and then takes over" with scenarios {
+  with_pair_aside(() => {
+    leave("1+ 1- 2+", 2)
+    plant_result("2-", 2)
+    _ = frozen_closer("2+", 2)
+    book("3+")
+    expect run_command("show run 2") == refused("round 2 hasn't closed")
+    wait(5s)
+    book("3+")
+    expect run_command("show run 2").exit_code == 0
+  })
+}
+
 test "status says who the open round is waiting for" with scenarios {
   with_barrier(() => {
     expect run_command("status run").stdout.lines()[..3]
