@@ -87,7 +87,11 @@ None.
 - The deadline goes by the wall clock, so one that jumps forward, or a machine whose clock is ahead,
   ends it early. If the clock is set back, a member still closes once it has itself waited that long.
 - A closer that dies delays the others by up to half a second. One that freezes delays them by about
-  5 seconds, and then another takes over.
+  5 seconds, and then another takes over. So if a closing simply takes longer, one more member joins in
+  every 5 seconds, and that one finishes even if its timeout runs out.
+- Those 5 seconds go by the wall clock. If that's set back by under 10 seconds, they last that much
+  longer, and any larger jump ends them.
+- On a disk without locks, nobody can tell that another member is closing, so every waiter does.
 - A damaged file stops each command that needs it, with its name. For a result, remove the file, and
   its member can leave it again. A `start` that's cut short also stops the members that are waiting.
 - Files follow the umask, so members that run as different users need one that lets them share.

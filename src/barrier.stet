@@ -5,7 +5,8 @@
 //   rounds/7/3+.restart   says that the member was given the state that round 7 starts from
 //   rounds/7/3.recall     says that the pair, which was aside, is called back to round 7
 //   rounds/7/clock        when the deadline began to run
-//   rounds/7/turn-0/      an empty folder, locked by a waiter that's working out the average
+//   rounds/7/turn-0/      a folder, locked by a waiter that's working out the average
+//   rounds/7/turn-0/MS/   an empty folder, named for the millisecond at which that turn began
 //   closed/7              the pairs that round 7 closed with, their average, and who is absent
 //   bookings/3+.after-5   says that the member is ready, and was last waited for in round 5
 //
@@ -389,21 +390,62 @@ pub fn Barrier.start_clock(self, round: Round) {
   )
 }
 
-// Calls `work` and returns true, unless another waiter has this turn. The kernel frees the turn of
-// one that dies. Turns only save work: any number of waiters can safely close a round at once.
-pub fn Barrier.with_turn<E>(self, round: Round, turn: Int, work: fn() fails E) -> Bool {
-  folder: Path = "{@round_folder(round)}/turn-{turn}/"
-  io.make_folders(folder, durable: false)
-  _lock = io.lock(folder, 0s) catch e {
-    if e.reason is :busy { return false }
+// A turn at closing a round. They're numbered from 0.
+pub data Turn { number: Int, began: Moment }
+
+fn Barrier.turn_folder(self, round: Round, number: Int) -> Path {
+  "{@round_folder(round)}/turn-{number}/"
+}
+
+// Returns the last turn that anyone has taken, whether or not they still have it.
+pub fn Barrier.latest_turn(self, round: Round) -> Turn? {
+  var latest: Turn? = none, number = 0
+  loop {
+    names = io.list_names(@turn_folder(round, number)) catch io.Error { reason: :missing, .. } {
+      []
+    }
+
+    times = names.filter_map(name => Moment.checked_from_ms(try name.to_int()))
+    latest = Turn { number, began: times.min() else return latest }
+    number += 1
+  }
+}
+
+// The kernel frees the turn of a waiter that dies, but not of one that's frozen.
+pub fn Barrier.is_held(self, round: Round, turn: Turn) -> Bool {
+  _lock = io.lock(@turn_folder(round, turn.number), 0s, shared: true) catch e {
+    if e.reason is not :busy | :unsupported { fail e }
+    return e.reason is :busy
+  }
+
+  false
+}
+
+// Calls `work` and returns true, unless another waiter has this turn. Turns only save work: any
+// number of waiters can safely close a round at once.
+pub fn Barrier.with_turn<E>(self, round: Round, number: Int, work: fn() fails E) -> Bool {
+  io.make_folders(@turn_folder(round, number), durable: false)
+  folder = io.Folder.open_to_edit(@turn_folder(round, number))
+  @check_current()
+  _lock = folder.lock(0s) catch e {
+    if e.reason is :busy {
+      note_time(folder)  // Whoever has the turn may have frozen before it could.
+      return false
+    }
+
     if e.reason is not :unsupported { fail e }
     work()  // This disk has no locks.
     return true
   }
 
+  note_time(folder)
   work()
   true
 }
+
+// Notes that a turn has been taken by now. The time is just a name, since that appears whole, and
+// needn't outlast a power cut.
+fn note_time(turn: io.Folder) { turn.make_folders("{Clock.now().ms()}", durable: false) }
 
 // Another waiter closed the round while this one was working out the average.
 type Overtaken {}

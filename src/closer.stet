@@ -8,7 +8,7 @@ import ./roll { Roll }
 const patience = 5s
 
 // `began` is when this waiter knew the round's deadline to be running.
-pub type Closer { pub readonly opening: Roll, began: MonotonicTime, closable_since: MonotonicTime? }
+pub type Closer { pub readonly opening: Roll, began: MonotonicTime }
 
 pub type Attempt =
   | closed
@@ -24,7 +24,7 @@ pub fn Closer.begin(place: Barrier, round: Round) -> Closer {
 
   claim if succeeds { last Clock.monotonic returned now and result.began == now }
 
-  Closer { opening: place.opening_roll(round), began: Clock.monotonic(), closable_since: none }
+  Closer { opening: place.opening_roll(round), began: Clock.monotonic() }
 }
 
 // Whether a round's deadline had passed when this member last looked at the time, either by the
@@ -33,13 +33,13 @@ pub spec fn is_past_deadline(place: Barrier, round: Round) -> Bool {
   deadline = place.plan.deadline_ms
   (last Barrier.clock(_, asked) returned some(started)
       and asked == round
-      and last Clock.now returned now
+      and last time_left(_, _, now, _) returned _
       and now - started >= deadline)
-    or (last time_left(_, _, waited) returned _ and waited >= deadline)
+    or (last time_left(_, _, _, waited) returned _ and waited >= deadline)
 }
 
-// Closes the round if that's due. `is_last` says that the waiter is about to give up.
-pub fn Closer.attempt(edit self, place: Barrier, is_last: Bool) -> Attempt {
+// Closes the round if that's due, unless another waiter is doing so.
+pub fn Closer.attempt(edit self, place: Barrier) -> Attempt {
   // The closing rule is told that time is up just when it is, no sooner and no later.
   claim before closing.decide(_, _, _, is_overdue) {
     is_overdue == is_past_deadline(place, old @opening.round)
@@ -58,35 +58,37 @@ pub fn Closer.attempt(edit self, place: Barrier, is_last: Bool) -> Attempt {
 
   // A member's own wait is time that has really gone by since it began.
   claim identical(@opening, old @opening) and @began == old @began
-  claim before time_left(_, _, waited) {
+  claim before time_left(_, _, _, waited) {
     last Clock.monotonic returned now and waited == now - old @began
   }
 
+  claim before time_left(_, _, given, _) { last Clock.now returned now and given == now }
+
   // The time is read before the results are listed, so that all who were in time are seen.
   round = @opening.round
-  left = time_left(place, round, Clock.monotonic() - @began)
+  left = time_left(place, round, Clock.now(), Clock.monotonic() - @began)
   is_overdue = left <= 0s
   arrived = place.arrived(round)
   roll = place.with_recalls(@opening)
   if closing.decide(place.plan.ensemble, arrived, roll.aside(), is_overdue) is some(pairs) {
-    // At the deadline every waiter gets here, and each would read every result. So one has the
-    // turn, and each time that patience runs out there's a new turn for one more.
-    since = @closable_since else Clock.monotonic()
-    @closable_since = since
-    turn = (Clock.monotonic() - since).ms() / patience.ms()
-    if place.with_turn(round, turn, () => close(place, roll, pairs)) { return :closed }
-
-    // Members that only wait briefly would otherwise never take over from a frozen one.
-    if is_last {
-      close(place, roll, pairs)
+    if next_turn(place, round) is some(turn)
+        and place.with_turn(round, turn, () => close(place, roll, pairs)) {
       return :closed
     }
-  } else {
-    @closable_since = none  // A recall can make a round wait again.
-    if is_overdue { return :stalled }
+  } else if is_overdue {
+    return :stalled
   }
 
   :retry(if is_overdue { forever } else { left })
+}
+
+// At the deadline every waiter could close the round, and each would read every result. So one has
+// the turn, and there's only a new one once that waiter is gone or patience has run out. The folder
+// has the time, since no one command may wait that long. A clock that's set back far ends the turn.
+fn next_turn(place: Barrier, round: Round) -> Int? {
+  turn = place.latest_turn(round) else return 0
+  is_recent = (Clock.now() - turn.began).abs() < patience
+  if is_recent and place.is_held(round, turn) { none } else { turn.number + 1 }
 }
 
 fn close(place: Barrier, roll: Roll, pairs: [Pair]) {
@@ -96,12 +98,8 @@ fn close(place: Barrier, roll: Roll, pairs: [Pair]) {
 
 // The wall clock can be set back, but a member that has itself waited out the deadline knows that
 // it has passed.
-fn time_left(place: Barrier, round: Round, waited: Duration) -> Duration {
-  elapsed = if place.clock(round) is some(started) {
-    max(Clock.now() - started, waited)
-  } else {
-    waited
-  }
+fn time_left(place: Barrier, round: Round, now: Moment, waited: Duration) -> Duration {
+  elapsed = if place.clock(round) is some(started) { max(now - started, waited) } else { waited }
 
   place.plan.deadline_ms - elapsed
 }

@@ -19,8 +19,11 @@ claim never uses files except [
   Barrier.discard_drafts,
   Barrier.clear,
   io.make_folders,
+  io.Folder.open_to_edit,
+  io.Folder.make_folders,
   io.sync,
   io.lock,
+  io.Folder.lock,
   io.save_or_print,
 ]
 
@@ -81,7 +84,8 @@ claim before Barrier.close(_, _, _, _) {
 // However soon it has to give up, nobody works out an average without a turn, if the disk has
 // locks.
 claim before Barrier.close(_, _, _, _) {
-  last io.lock returned _ or io.lock failed io.Error { reason: :unsupported, .. }
+  (last io.Folder.lock(_, _, is_shared) returned _ and not is_shared)
+    or io.Folder.lock failed io.Error { reason: :unsupported, .. }
 }
 
 // A round's deadline only starts once the round has a result.

@@ -222,7 +222,7 @@ fn wait_for_verdict(place: Barrier, round: Round, edit timeout: Timeout) -> Verd
     if lookout.sees_change(place) and place.verdict(round) is some(verdict) { return verdict }
     left = timeout.left()
     var pause = left
-    match closer.attempt(place, left <= 0s) {
+    match closer.attempt(place) {
       :closed => continue
       :retry(longest_pause) => pause = min(pause, longest_pause)
       :stalled => if not has_warned and place.verdict(round) is none {
@@ -323,7 +323,7 @@ fn wait_as_booked(
     left = timeout.left()
     var pause = left
     if edit closer is some(begun) {
-      match begun.attempt(place, left <= 0s) {
+      match begun.attempt(place) {
         :closed => return
         :retry(longest_pause) => pause = min(pause, longest_pause)
         :stalled => return place.note_recall(round, pair)
