@@ -1,5 +1,8 @@
 # Reviews
 
+Still open: bugs 2, 5 and 6 of the first review, and bugs 3, 5 and 6 of the second. The second's bug 4
+is now a limit in README.md, and the other bugs have been mended.
+
 ## 2027-01-09, at ea49250
 
 Tried on the built program:
