@@ -5,7 +5,8 @@ None.
 
 ## Rules that must always hold
 1. Everyone who is told of a round is told the same member list and the same average, whoever closed
-   it and whatever crashed, even after old verdicts have been cleared out.
+   it and whatever crashed, even after old verdicts have been cleared out. So a disk on which a round
+   could close twice is refused.
 2. A member counts only if its opposite counts too, and no pair that the closer found complete is
    left out.
 3. A round never closes with too few pairs, whoever is aside. Before its deadline, it leaves out only
@@ -21,44 +22,59 @@ None.
 7. A copy that dies or freezes, at any point, can't keep the others from closing the round.
 8. A command keeps to the barrier that it opened. It never changes a later one in the same folder, or
    answers from it. So `init` never makes `closed` or `rounds` again beside an old `start`.
-9. A disk on which a round could close twice is refused.
-10. A pair whose members are both booked is called back within two closings, however fast the others
-    are and whoever crashes.
-11. Clearing out old results and verdicts changes nothing about who is aside, booked or called back.
-12. `clear` removes and changes nothing of a round later than ROUND.
-13. `clear` removes nothing but rounds' folders and verdicts, and never the latest verdict.
-14. `clear` removes nothing while the latest verdict is damaged.
+9. A pair whose members are both booked is called back within two closings, however fast the others
+   are and whoever crashes.
+10. Clearing out old results and verdicts changes nothing about who is aside, booked or called back.
+11. `clear` touches nothing but the folders and verdicts of the rounds up to ROUND. It never removes
+    the latest verdict, and removes nothing at all while that one is damaged.
 
 ## Other rules that a user would notice
-- The deadline starts with the round's first result, so that copies which sit in a batch queue, or a
-  machine that was down, don't use it up.
-- The model nudges a restarted copy. A restart state is the latest shared average, the same for `3+`
-  and `3-`, and the copy applies its own nudge by the sign in its name.
-- A round waits until its deadline for a pair that the last one left behind, which gives a straggler
-  time to catch up. So a copy that's gone for good makes every round last that long, until its pair
-  is aside.
-- An `arrive` for the open round by a member that's aside exits with 1, and doesn't book it.
-- An `arrive` that repeats a round which kept the member is told `kept`, even if its pair is now aside.
+
+**Results**
+- A result has as many numbers as the starting state. NaN, infinities and numbers too large for a
+  double are refused, so a model that blew up is left behind like any other that's missing.
+- A member's first result for a round stands. Other numbers for that round are refused, for as long
+  as the folder keeps the first ones.
+- A result that lands after the deadline counts if the closer sees it. One that lands while the
+  average is being worked out may not.
+
+**Deadlines and closing**
+- If too few pairs are complete at the deadline, the round stays open, and closes as soon as there
+  are enough.
+- A round waits until its deadline for a pair that the last one left behind. So a copy that's gone
+  for good makes every round last that long, until its pair is aside.
+- The deadline goes by the wall clock, so one that jumps forward, or a machine whose clock is ahead,
+  ends it early. If the clock is set back, a member still closes once it has itself waited that long.
+- A closer that dies delays the others by up to half a second. If a closing takes over 5 seconds, one
+  more member joins in every 5 seconds, and that one finishes even if its timeout runs out.
+- Those 5 seconds go by the wall clock. If that's set back by under 10 seconds, they last that much
+  longer, and any larger jump ends them.
+- On a disk without locks, nobody can tell that another member is closing, so every waiter does.
+- Closing a round removes the files named `draft-…` in the folder of the round before. A closer that
+  can't do so stops with the name, and the round stays open.
+
+**Stragglers**
+- A member that was in time, but whose opposite wasn't, is excluded and restarted like a straggler.
+- A restart state is the same for `3+` and `3-`. The copy applies its own nudge, by its name's sign.
+- A member that a round left behind is refused in the next one until `arrive` or `join` has given it
+  that round's state. One that fails to write `--out`, or is killed first, doesn't count.
+- `join` reports on the latest closed round, and exits with 0 even if that one excluded the member.
+  That holds too if it was waiting in a round whose verdict is then removed.
+
+**Pairs that are aside**
+- An `arrive` for the open round by a member that's aside exits with 1, and doesn't book it. One that
+  repeats a round which kept the member is told `kept`.
 - A booked waiter notices a recall within half a second. If it sleeps through the whole round that it
   was called back to, it books again.
 - A booked `arrive` is refused as soon as its own verdict is removed, and its booking stands.
 - A recall that's too late for a closing lapses with that round. If `recall` sees that the round has
   closed and the pair is aside, it calls the pair back to the new one.
-- Such a recall doesn't use up the pair's bookings. So a member that was answered in that moment still
-  shows as booked, and its pair can be called back before it's ready.
+- A recall that lapses doesn't use up the pair's bookings. So a member that was answered in that
+  moment still shows as booked, and its pair can be called back before it's ready.
 - If a round has a result but no saved deadline, because that member was killed, a booked waiter
   times the deadline by its own wait, from when it saw the result.
-- If too few pairs are complete at the deadline, the round stays open, and closes as soon as there
-  are enough.
-- A straggler needn't prove that it used its restart state. Once it has been given the state, even
-  its old numbers count in the new round.
-- Files have no checksums, so a flipped bit in a result is averaged, and one in a verdict is handed
-  out. Input needs no final newline, so it counts even if it's cut off inside its last number.
-- A sound result can't be withdrawn safely. If it's removed and left again while the round is
-  closing, the average can have some numbers from each version.
-- A `join` that was waiting in a round whose verdict is then removed reports on the latest round.
-- Closing a round removes the files named `draft-…` in the folder of the round before. A closer that
-  can't do so stops with the name, and the round stays open.
+
+**Clearing**
 - `clear` goes by the names that the program gives, so `rounds/07` and `closed/7.bak` stay. If
   `rounds/7` is itself a link or a file, just that is removed.
 - `clear` removes a damaged verdict like any other, unless it's the latest.
@@ -66,32 +82,15 @@ None.
   it stopped in. Two that run at once may both print a round.
 - A slow member can make a cleared round's folder again. That counts for nothing, and the next `clear`
   removes it.
-- A member that a round left behind is refused in the next one until `arrive` or `join` has given it
-  that round's state. One that fails to write `--out`, or is killed first, doesn't count.
-- A member that was in time, but whose opposite wasn't, is excluded and restarted like a straggler.
-- A result that lands after the deadline counts if the closer sees it. One that lands while the
-  average is being worked out may not.
-- A member's first result for a round stands. Other numbers for that round are refused, for as long
-  as the folder keeps the first ones.
-- A result has as many numbers as the starting state. NaN, infinities and numbers too large for a
-  double are refused, so a model that blew up is left behind like any other that's missing.
-- `join` reports on the latest closed round, and exits with 0 even if that one excluded the member.
+
+**The folder**
 - `init` needs an empty or missing folder, and can be repeated with the same plan and state. It
   leaves any other folder as it was.
-- Every disk without hard links is refused, even one with a rename that won't replace a file. An
-  `init` that's refused for this may leave the empty folders `closed` and `rounds`, and can be run
-  again. Commands that save nothing new, such as `show`, still work there.
+- An `init` that's refused for want of hard links may leave the empty folders `closed` and `rounds`,
+  and can be run again.
 - `--out` can't lead into the barrier's folder, even through a link.
 - If a barrier's folder is removed, moved or replaced, the commands that were using it stop with exit
   code 1. A waiter notices within half a second.
-- The deadline goes by the wall clock, so one that jumps forward, or a machine whose clock is ahead,
-  ends it early. If the clock is set back, a member still closes once it has itself waited that long.
-- A closer that dies delays the others by up to half a second. One that freezes delays them by about
-  5 seconds, and then another takes over. So if a closing simply takes longer, one more member joins in
-  every 5 seconds, and that one finishes even if its timeout runs out.
-- Those 5 seconds go by the wall clock. If that's set back by under 10 seconds, they last that much
-  longer, and any larger jump ends them.
-- On a disk without locks, nobody can tell that another member is closing, so every waiter does.
 - A damaged file stops each command that needs it, with its name. For a result, remove the file, and
   its member can leave it again. A `start` that's cut short also stops the members that are waiting.
 - Files follow the umask, so members that run as different users need one that lets them share.
