@@ -49,6 +49,21 @@ fn expect_ends(waiters: [HostProcess], exit_code: Int, stdout: Str) {
   }
 }
 
+// Runs the test once for each of a command's file operations, with the command frozen just before
+// that one while `meanwhile` runs. `meanwhile` is given the command's process, for `sim.kill`.
+// Returns how the command ended and what `meanwhile` returned, which is none in the runs where the
+// command had no step left to freeze at. It has to take fewer than `step_limit` steps.
+fn freeze_at_each_step<T>(
+  command: Str,
+  step_limit: Int,
+  meanwhile: concurrent fn(Int) -> T,
+) -> (CommandResult, T?) {
+  step = each(1..=step_limit)
+  (ran, seen) = sim.pause_at_file_operation(step, 1h, () => run_command(command), meanwhile)
+  if step == step_limit { expect seen is none }  // So no step was left out.
+  (ran, seen)
+}
+
 test "a member starts round 1 from the starting state" with scenarios {
   with_barrier(() => {
     expect run_command("join run 2- --out state") == CommandResult { stdout: "next 1\n" }
@@ -381,21 +396,14 @@ test "a closer that freezes or dies at any step can't hold up or split the other
     leave_and_die("1+ 1- 2+ 2- 3+", "1 1")
     wait(10m)
     command = arrival("3-", 1, "7 13")
-    step = each(1..=260)
     dies = each(false, true)
-    (woken, seen) = sim.pause_at_file_operation(
-      step,
-      1h,
-      () => run_command(command),
-      caller => {
-        if dies { sim.kill(caller) }
-        other = start_command("join run 1+ --out state1+")
-        expect other.wait_for_exit(if dies { 1s } else { 6s }) == 0
-        other.stdout()
-      },
-    )
+    (woken, seen) = freeze_at_each_step(command, 260, caller => {
+      if dies { sim.kill(caller) }
+      other = start_command("join run 1+ --out state1+")
+      expect other.wait_for_exit(if dies { 1s } else { 6s }) == 0
+      other.stdout()
+    })
 
-    if step == 260 { expect seen is none }  // So no step was left out.
     report = seen else return
     counted = report == "kept 1\nmembers 1+ 1- 2+ 2- 3+ 3-\nnext 2\n"
     expect counted or report == "kept 1\nmembers 1+ 1- 2+ 2-\nnext 2\n"
@@ -410,21 +418,14 @@ test "a closer that freezes or dies at any step can't hold up or split the other
 test "nor can a round's first member, which starts its clock" with scenarios {
   with_barrier(() => {
     command = arrival("3+", 1, "900 900") + " --timeout 0s"
-    step = each(1..=100)
     dies = each(false, true)
-    (_, seen) = sim.pause_at_file_operation(
-      step,
-      1h,
-      () => run_command(command),
-      caller => {
-        if dies { sim.kill(caller) }
-        leave_and_die("1+ 1- 2+ 2-", "1 1")
-        wait(10m)
-        run_command("join run 1+ --out state1+ --timeout 0s")
-      },
-    )
+    (_, seen) = freeze_at_each_step(command, 100, caller => {
+      if dies { sim.kill(caller) }
+      leave_and_die("1+ 1- 2+ 2-", "1 1")
+      wait(10m)
+      run_command("join run 1+ --out state1+ --timeout 0s")
+    })
 
-    if step == 100 { expect seen is none }  // So no step was left out.
     ran = seen else return
     expect ran == CommandResult { stdout: "kept 1\nmembers 1+ 1- 2+ 2-\nnext 2\n" }
     expect run_command("show run 1").stdout == "members 1+ 1- 2+ 2-\n1\n1\n"
@@ -462,17 +463,9 @@ test "a member that doesn't wait at all still gets past a frozen closer" with sc
   with_barrier(() => {
     leave_and_die("1+ 1- 2+ 2-", "1 1")
     wait(10m)
-    step = each(1..=200)
-    (_, seen) = sim.pause_at_file_operation(
-      step,
-      1h,
-      () => run_command("join run 1- --out state1-"),
-      _ => {
-        expect run_past_closer("join run 1+ --out state1+").exit_code == 0
-      },
-    )
-
-    if step == 200 { expect seen is none }  // So no step was left out.
+    _ = freeze_at_each_step("join run 1- --out state1-", 200, _ => {
+      expect run_past_closer("join run 1+ --out state1+").exit_code == 0
+    })
   })
 }
 
@@ -498,21 +491,13 @@ test "short timeouts leave a closer alone for 5 seconds, at whatever step it fre
     with scenarios {
   set_time_limit(120s)
   with_overdue_round(() => {
-    step = each(1..=200)
     (timeout, dies) = each((0s, false), (1s, false), (0s, true))
-    (_, seen) = sim.pause_at_file_operation(
-      step,
-      1h,
-      () => run_command("join run 1- --out state1-"),
-      caller => {
-        if dies { sim.kill(caller) }
-        is_closing = not drafts(1).is_empty() and not io.exists("run/closed/1")
-        taken = time_to_close(timeout)
-        if dies { expect taken < 200ms } else if is_closing { expect taken > 4.5s }
-      },
-    )
-
-    if step == 200 { expect seen is none }  // So no step was left out.
+    _ = freeze_at_each_step("join run 1- --out state1-", 200, caller => {
+      if dies { sim.kill(caller) }
+      is_closing = not drafts(1).is_empty() and not io.exists("run/closed/1")
+      taken = time_to_close(timeout)
+      if dies { expect taken < 200ms } else if is_closing { expect taken > 4.5s }
+    })
   })
 }
 
@@ -711,11 +696,7 @@ test "two closers tell one story on a disk with hard links, and are refused on a
     (has_links, has_new_renames) = each((true, false), (false, false), (false, true))
     use_disk(has_links, has_new_renames)
     (held, other) = (weighted_arrival("1+"), weighted_arrival("3-"))
-    step = each(1..=200)
-    (first, meanwhile) =
-      sim.pause_at_file_operation(step, 1h, () => run_command(held), _ => run_past_closer(other))
-
-    if step == 200 { expect meanwhile is none }  // So no step was left out.
+    (first, meanwhile) = freeze_at_each_step(held, 200, _ => run_past_closer(other))
     second = meanwhile else run_command("{other} --timeout 0s")
     if has_links {
       expect first.exit_code == 0 and second.exit_code is 0 | 3
@@ -777,19 +758,12 @@ test "a closed round's folder can be removed while a slow member is still at wor
   set_time_limit(120s)
   with_overdue_round(() => {
     (name, command) = each(("3-", weighted_arrival("3-")), ("2+", "join run 2+ --out state2+"))
-    step = each(1..=260)
-    (slow, others) = sim.pause_at_file_operation(
-      step,
-      1h,
-      () => run_command(command),
-      _ => {
-        runs = race(["1+"])
-        io.remove_tree("run/rounds/1")
-        runs
-      },
-    )
+    (slow, others) = freeze_at_each_step(command, 260, _ => {
+      runs = race(["1+"])
+      io.remove_tree("run/rounds/1")
+      runs
+    })
 
-    if step == 260 { expect others is none }  // So no step was left out.
     expect slow.stderr == "" and slow.exit_code is 0 | 3
     expect_one_story([(name, slow)] + (others else []))
   })
@@ -806,7 +780,7 @@ fn leave_until_overdue(round: Int, result: Str) {
 
 // Round 1 has left pair 3 behind, and 3+ has been restarted. Round 2 closes and is removed at some
 // step of a straggler's command, which has to end as if that had come wholly before or after it.
-fn expect_outlasts_removal(command: Str, step: Int, exit_code: Int, reports: [Text]) {
+fn expect_outlasts_removal(command: Str, exit_code: Int, reports: [Text]) {
   with_barrier(() => {
     leave_until_overdue(1, "1 1")
     for name in ["1+", "3+"] {
@@ -815,17 +789,11 @@ fn expect_outlasts_removal(command: Str, step: Int, exit_code: Int, reports: [Te
 
     leave_until_overdue(2, "2 2")
     write_file("late", "900 900")
-    (slow, others) = sim.pause_at_file_operation(
-      step,
-      1h,
-      () => run_command("{command} --out state"),
-      _ => {
-        expect run_past_closer("join run 1+ --out state1+").exit_code == 0
-        io.remove_tree("run/rounds/2")
-      },
-    )
+    (slow, _) = freeze_at_each_step("{command} --out state", 260, _ => {
+      expect run_past_closer("join run 1+ --out state1+").exit_code == 0
+      io.remove_tree("run/rounds/2")
+    })
 
-    if step == 260 { expect others is none }  // So no step was left out.
     expect slow.stderr == "" and slow.exit_code == exit_code and reports.has(slow.stdout)
     expect read_file("state") == if slow.stdout.ends_with("next 2\n") { "1\n1\n" } else { "2\n2\n" }
   })
@@ -837,20 +805,17 @@ fn exclusion(round: Int, next: Int) -> Text {
 
 test "so can one that a straggler is coming back into" with scenarios {
   set_time_limit(120s)
-  expect_outlasts_removal("arrive run 3+ 2 late", each(1..=260), 3, [exclusion(2, 3)])
+  expect_outlasts_removal("arrive run 3+ 2 late", 3, [exclusion(2, 3)])
 }
 
 test "or one that a late member is being restarted for" with scenarios {
   set_time_limit(120s)
-  expect_outlasts_removal("arrive run 3- 1 late", each(1..=260), 3, [
-    exclusion(1, 2),
-    exclusion(1, 3),
-  ])
+  expect_outlasts_removal("arrive run 3- 1 late", 3, [exclusion(1, 2), exclusion(1, 3)])
 }
 
 test "or one that a straggler is joining" with scenarios {
   set_time_limit(120s)
-  expect_outlasts_removal("join run 3-", each(1..=260), 0, [exclusion(1, 2), exclusion(2, 3)])
+  expect_outlasts_removal("join run 3-", 0, [exclusion(1, 2), exclusion(2, 3)])
 }
 
 fn removed(round: Int) -> CommandResult {
@@ -973,23 +938,16 @@ test "wherever a closer is frozen, it can't bring back a verdict that was remove
   set_time_limit(120s)
   with_overdue_round(() => {
     command = weighted_arrival("3-")
-    step = each(1..=240)
     keeps_results = each(true, false)
-    (slow, shown) = sim.pause_at_file_operation(
-      step,
-      1h,
-      () => run_command(command),
-      _ => {
-        expect run_past_closer(weighted_arrival("1+")).exit_code == 0
-        close_without_waiting(2)
-        first = run_command("show run 1").stdout
-        io.remove("run/closed/1")
-        if not keeps_results { io.remove_tree("run/rounds/1") }
-        first
-      },
-    )
+    (slow, shown) = freeze_at_each_step(command, 240, _ => {
+      expect run_past_closer(weighted_arrival("1+")).exit_code == 0
+      close_without_waiting(2)
+      first = run_command("show run 1").stdout
+      io.remove("run/closed/1")
+      if not keeps_results { io.remove_tree("run/rounds/1") }
+      first
+    })
 
-    if step == 240 { expect shown is none }  // So no step was left out.
     (listed, average) = (shown else return).cut('\n')
     expect io.list_names("run/closed") == ["2"]
     if slow == told_to_join(1) {
@@ -1008,21 +966,14 @@ fn expect_outlasts_clearing(command: Str, steps: Int, cleared: [Int], answers: [
     for round in 1..=2 { close_without_waiting(round) }
     expect run_command("join run 3+ --out state3+").exit_code == 0
     write_file("late", "2 0")
-    step = each(1..=steps)
-    (slow, others) = sim.pause_at_file_operation(
-      step,
-      1h,
-      () => run_command(command),
-      _ => {
-        for round in 3..=4 { close_without_waiting(round) }
-        for round in cleared {
-          io.remove("run/closed/{round}")
-          io.remove_tree("run/rounds/{round}")
-        }
-      },
-    )
+    (slow, _) = freeze_at_each_step(command, steps, _ => {
+      for round in 3..=4 { close_without_waiting(round) }
+      for round in cleared {
+        io.remove("run/closed/{round}")
+        io.remove_tree("run/rounds/{round}")
+      }
+    })
 
-    if step == steps { expect others is none }  // So no step was left out.
     refusal_code = if command.starts_with("arrive") { 5 } else { 1 }
     expect slow.stderr.contains("verdict has been removed") == (slow.exit_code == refusal_code)
     answer = Answer { exit_code: slow.exit_code, stdout: slow.stdout, state: read_file("state") }
@@ -1133,15 +1084,12 @@ test "whichever folder a barrier has lost, any init refuses it and changes nothi
 
 test "a repeated init doesn't make the folders again, at whatever step they go" with scenarios {
   with_barrier(() => {
-    step = each(1..=80)
-    (_, seen) = sim.pause_at_file_operation(
-      step,
-      1h,
-      () => run_command(init_run),
+    (_, seen) = freeze_at_each_step(
+      init_run,
+      80,
       _ => for name in ["closed", "rounds"] { io.remove_tree("run/{name}") },
     )
 
-    if step == 80 { expect seen is none }  // So no step was left out.
     if seen is not none { expect io.list_names("run") == ["start"] }
   })
 }
@@ -1158,21 +1106,14 @@ fn start_again(keeps_old: Bool, arrivals: Str) {
 // Replaces the barrier at some step of a command. That has to leave the new one alone, and either
 // stop or give an answer that's wholly the old one's, as in `undisturbed`, or wholly the new one's.
 fn expect_keeps_to_one_barrier(command: Str, steps: Int, undisturbed: Answer) {
-  step = each(1..=steps)
   keeps_old = each(false, true)
   arrivals = each("1+ 1- 2+", "1+ 1- 2+ 2-")
   write_file("result", "7 7")
-  (ran, new_files) = sim.pause_at_file_operation(
-    step,
-    1h,
-    () => run_command(command),
-    _ => {
-      start_again(keeps_old, arrivals)
-      files_in("run")
-    },
-  )
+  (ran, new_files) = freeze_at_each_step(command, steps, _ => {
+    start_again(keeps_old, arrivals)
+    files_in("run")
+  })
 
-  if step == steps { expect new_files is none }  // So no step was left out.
   if new_files is some(files) {
     expect files_in("run") == files
     stopped = CommandResult { ..ran, stderr: ran.stderr.trim_prefix(booking_notice) }
@@ -1314,18 +1255,11 @@ test "a restart that was copied from another member lets nobody in" with scenari
 test "a verdict that anyone has seen outlasts a power cut, even if its closer never synced"
     with scenarios {
   with_overdue_round(() => {
-    step = each(1..=200)
-    (_, seen) = sim.pause_at_file_operation(
-      step,
-      1h,
-      () => race(["1+"]),
-      caller => {
-        sim.kill(caller)
-        run_command("show run 1")
-      },
-    )
+    (_, seen) = freeze_at_each_step(weighted_arrival("1+"), 200, caller => {
+      sim.kill(caller)
+      run_command("show run 1")
+    })
 
-    if step == 200 { expect seen is none }  // So no step was left out.
     power_loss()
     if seen is some(shown) and shown.exit_code == 0 { expect run_command("show run 1") == shown }
   })
@@ -1460,18 +1394,11 @@ test "a recalled pair that's left out is aside again at once" with scenarios {
 test "a recall names the round that waits for the pair, whenever others close and are cleared out"
     with scenarios {
   with_pair_aside(() => {
-    step = each(1..=70)
-    (ran, others) = sim.pause_at_file_operation(
-      step,
-      1h,
-      () => run_command("recall run 3"),
-      _ => {
-        for round in 2..=3 { close_however(round) }
-        for round in 1..=2 { clear_out(round) }
-      },
-    )
+    (ran, others) = freeze_at_each_step("recall run 3", 70, _ => {
+      for round in 2..=3 { close_however(round) }
+      for round in 1..=2 { clear_out(round) }
+    })
 
-    if step == 70 { expect others is none }  // So no step was left out.
     if others is none or ran.stdout == "next 4\n" {
       expect ran == CommandResult { stdout: if others is none { "next 2\n" } else { "next 4\n" } }
       expect third_pair() == "missing missing"
@@ -1731,21 +1658,14 @@ fn with_closable_round(scene: fn()) {
 test "a pair that's booked at any step of a closing is called back within two" with scenarios {
   set_time_limit(120s)
   with_closable_round(() => {
-    step = each(1..=220)
     dies = each(false, true)
-    (_, seen) = sim.pause_at_file_operation(
-      step,
-      1h,
-      () => run_command("join run 1+ --out state1+"),
-      caller => {
-        if dies { sim.kill(caller) }
+    (_, seen) = freeze_at_each_step("join run 1+ --out state1+", 220, caller => {
+      if dies { sim.kill(caller) }
 
-        // These are planted, since a member that booked itself would also close the round.
-        for name in ["3+", "3-"] { plant_booking(name) }
-      },
-    )
+      // These are planted, since a member that booked itself would also close the round.
+      for name in ["3+", "3-"] { plant_booking(name) }
+    })
 
-    if step == 220 { expect seen is none }  // So no step was left out.
     if seen is none { return }
     expect run_command("join run 1+ --out state1+ --timeout 0s").exit_code == 0
     clear_out(1)
@@ -1765,15 +1685,12 @@ test "a recall at any step of a closing counts or lapses, whatever is then clear
   set_time_limit(120s)
   with_closable_round(() => {
     plant_booking("3+")
-    step = each(1..=220)
-    (closer, recalled) = sim.pause_at_file_operation(
-      step,
-      1h,
-      () => run_command("join run 1+ --out state1+ --timeout 0s"),
+    (closer, recalled) = freeze_at_each_step(
+      "join run 1+ --out state1+ --timeout 0s",
+      220,
       _ => run_command("recall run 3").stdout,
     )
 
-    if step == 220 { expect recalled is none }  // So no step was left out.
     told = recalled else return
     is_waited_for = closer.exit_code == 4 or told == "next 3\n"
     expect told is "next 2\n" | "next 3\n" and closer.exit_code is 0 | 4
@@ -1792,22 +1709,15 @@ test "a member is booked, however many rounds close and are cleared out at any o
   set_time_limit(120s)
   with_pair_aside(() => {
     book("3-")
-    step = each(1..=170)
     is_recalled = each(false, true)
-    (slow, others) = sim.pause_at_file_operation(
-      step,
-      1h,
-      () => run_command("join run 3+ --out state --timeout 0s"),
-      _ => {
-        was_booked = third_pair() == "booked booked"
-        if is_recalled { expect run_command("recall run 3").stdout == "next 2\n" }
-        for round in 2..=4 { close_however(round) }
-        for round in 1..=3 { clear_out(round) }
-        was_booked
-      },
-    )
+    (slow, others) = freeze_at_each_step("join run 3+ --out state --timeout 0s", 170, _ => {
+      was_booked = third_pair() == "booked booked"
+      if is_recalled { expect run_command("recall run 3").stdout == "next 2\n" }
+      for round in 2..=4 { close_however(round) }
+      for round in 1..=3 { clear_out(round) }
+      was_booked
+    })
 
-    if step == 170 { expect others is none }  // So no step was left out.
     was_booked = others else return
     expect slow.exit_code == 4 and slow.stdout == "" and read_file("state") is none
     if not was_booked {
@@ -2125,12 +2035,7 @@ fn with_three_rounds(scene: fn()) {
 
 // Runs `meanwhile` at each step of a clear in turn, and returns how the clear ended.
 fn clear_around(last: Int, meanwhile: concurrent fn()) -> CommandResult {
-  step = each(1..=200)
-  (ran, seen) =
-    sim.pause_at_file_operation(step, 1h, () => run_command("clear run {last}"), _ => meanwhile())
-
-  if step == 200 { expect seen is none }  // So no step was left out.
-  ran
+  freeze_at_each_step("clear run {last}", 200, _ => meanwhile()).0
 }
 
 test "a clear that's frozen at any step holds nobody up, and the oldest verdicts go first"
@@ -2184,18 +2089,11 @@ test "clear keeps to one barrier" with scenarios {
   with_barrier(() => {
     for round in 1..=2 { close_without_waiting(round) }
     keeps_old = each(false, true)
-    step = each(1..=120)
-    (ran, new_files) = sim.pause_at_file_operation(
-      step,
-      1h,
-      () => run_command("clear run 1"),
-      _ => {
-        start_again(keeps_old, "1+ 1- 2+")
-        files_in("run")
-      },
-    )
+    (ran, new_files) = freeze_at_each_step("clear run 1", 120, _ => {
+      start_again(keeps_old, "1+ 1- 2+")
+      files_in("run")
+    })
 
-    if step == 120 { expect new_files is none }  // So no step was left out.
     expect files_in("run") == (new_files else return)
     if ran == cleared([1]) or ran == refused("round 1 hasn't closed") { return }
     expect ran.stdout is "" | "cleared 1\n"
@@ -2223,18 +2121,11 @@ test "a power cut can't take back a verdict that clear relied on" with scenarios
   with_barrier(() => {
     close_without_waiting(1)
     leave_until_overdue(2, "2 0")
-    step = each(1..=200)
-    (_, seen) = sim.pause_at_file_operation(
-      step,
-      1h,
-      () => run_command("join run 1+ --out state"),
-      caller => {
-        sim.kill(caller)
-        run_command("clear run 2")
-      },
-    )
+    _ = freeze_at_each_step("join run 1+ --out state", 200, caller => {
+      sim.kill(caller)
+      run_command("clear run 2")
+    })
 
-    if step == 200 { expect seen is none }  // So no step was left out.
     power_loss()
     expect run_command("join run 1+ --out state --timeout 0s").stdout.starts_with("kept 2\n")
     expect read_file("state") == "2\n0\n"
@@ -2245,22 +2136,15 @@ test "a closer that's frozen at any step can't bring back what clear removed" wi
   set_time_limit(120s)
   with_overdue_round(() => {
     command = weighted_arrival("3-")
-    step = each(1..=240)
-    (slow, shown) = sim.pause_at_file_operation(
-      step,
-      1h,
-      () => run_command(command),
-      _ => {
-        expect run_past_closer(weighted_arrival("1+")).exit_code == 0
-        first = run_command("show run 1").stdout
-        expect run_command("clear run 1").stdout == "cleared 1\n"
-        close_without_waiting(2)
-        expect run_command("clear run 1") == cleared([1])
-        first
-      },
-    )
+    (slow, shown) = freeze_at_each_step(command, 240, _ => {
+      expect run_past_closer(weighted_arrival("1+")).exit_code == 0
+      first = run_command("show run 1").stdout
+      expect run_command("clear run 1").stdout == "cleared 1\n"
+      close_without_waiting(2)
+      expect run_command("clear run 1") == cleared([1])
+      first
+    })
 
-    if step == 240 { expect shown is none }  // So no step was left out.
     (listed, average) = (shown else return).cut('\n')
     expect io.list_names("run/closed") == ["2"]
     if slow != told_to_join(1) {
