@@ -49,6 +49,39 @@ fn expect_ends(waiters: [HostProcess], exit_code: Int, stdout: Str) {
   }
 }
 
+// Unless a test says otherwise, every member's numbers for round N are "N 0".
+fn usual_result(round: Int) -> Text { "{round} 0" }
+
+// Leaves these members' results in a round that stays open, with nobody waiting.
+fn leave(names: Str, round: Int, result: Str? = none) {
+  for name in names.words() {
+    command = arrival(name, round, result else usual_result(round))
+    expect run_command("{command} --timeout 0s").exit_code == 4
+  }
+}
+
+// Has pairs 1 and 2 wait in a round, and expects it to have closed without pair 3 `after` that
+// long.
+fn close_with_waiters(round: Int, after: Duration, result: Str? = none) {
+  waiters = start_waiters("1+ 1- 2+ 2-", round, result else usual_result(round))
+  wait(after)
+  expect_ends(waiters, 0, "kept {round}\nmembers 1+ 1- 2+ 2-\nnext {round + 1}\n")
+}
+
+// Has pairs 1 and 2 close a round by setting the clock to its deadline. No time goes by, which
+// suits a test with a frozen command, since the simulation fails a listing that's frozen for 30
+// seconds. The round has to stay open until then, unless `may_close_sooner`.
+fn close_by_clock_jump(round: Int, may_close_sooner: Bool = false) {
+  for name in "1+ 1- 2+ 2-".words() {
+    ran = run_command(arrival(name, round, usual_result(round)) + " --timeout 0s")
+    expect ran.exit_code == 4 or (may_close_sooner and ran.exit_code == 0)
+  }
+
+  move_clock(10m)
+  ran = run_command("join run 1+ --out state1+ --timeout 0s")
+  expect ran.exit_code == 0 and ran.stdout.starts_with("kept {round}\n")
+}
+
 // Runs the test once for each of a command's file operations, with the command frozen just before
 // that one while `meanwhile` runs. `meanwhile` is given the command's process, for `sim.kill`.
 // Returns how the command ended and what `meanwhile` returned, which is none in the runs where the
@@ -99,7 +132,7 @@ fn files_in(folder: Path) -> List<(Text, List<u8>)> {
 
 test "an output is judged by where it leads, however it's named" with scenarios {
   with_barrier(() => {
-    close_with_two_pairs(1, "1 1")
+    close_with_waiters(1, after: 10m, result: "1 1")
     io.make_folders("work")
     (target, is_inside) = each(
       ("run/start", true),
@@ -299,44 +332,37 @@ test "a result that doesn't fit is refused" with scenarios {
   })
 }
 
-// Has pairs 1 and 2 close a round without pair 3.
-fn close_with_two_pairs(round: Int, result: Str) {
-  waiters = start_waiters("1+ 1- 2+ 2-", round, result)
-  wait(10m)
-  expect_ends(waiters, 0, "kept {round}\nmembers 1+ 1- 2+ 2-\nnext {round + 1}\n")
-}
-
 test "a late result enters neither its round nor the next" with scenarios {
   with_barrier(() => {
-    close_with_two_pairs(1, "1 1")
+    close_with_waiters(1, after: 10m, result: "1 1")
     expect_ends(
       start_waiters("3+ 3-", 1, "900 900"),
       3,
       "excluded 1\nmembers 1+ 1- 2+ 2-\nnext 2\n",
     )
     expect read_file("state3+") == "1\n1\n"
-    close_with_two_pairs(2, "2 2")
+    close_with_waiters(2, after: 10m, result: "2 2")
     expect read_file("state1+") == "2\n2\n"
   })
 }
 
 test "a straggler can't pass its numbers off as the next round's" with scenarios {
   with_barrier(() => {
-    close_with_two_pairs(1, "1 1")
+    close_with_waiters(1, after: 10m, result: "1 1")
     expect run_command(arrival("3+", 2, "900 900"))
       == refused("this member was left behind, and has to join before round 2")
 
     // A restart is for one member and one round.
     expect run_command("join run 3+ --out state").exit_code == 0
     expect run_command(arrival("3-", 2, "900 900")).exit_code == 1
-    close_with_two_pairs(2, "2 2")
+    close_with_waiters(2, after: 10m, result: "2 2")
     expect run_command(arrival("3+", 3, "900 900")).exit_code == 1
   })
 }
 
 test "a straggler that couldn't be handed its state is still refused" with scenarios {
   with_barrier(() => {
-    close_with_two_pairs(1, "1 1")
+    close_with_waiters(1, after: 10m, result: "1 1")
     write_file("late", "900 900")
     failed = run_command(each("arrive run 3+ 1 late", "join run 3+") + " --out nodir/state")
     expect failed.exit_code == 1 and failed.stdout == ""
@@ -344,13 +370,13 @@ test "a straggler that couldn't be handed its state is still refused" with scena
       == refused("this member was left behind, and has to join before round 2")
 
     expect run_command("join run 3+ --out state").exit_code == 0
-    expect run_command(arrival("3+", 2, "2 2") + " --timeout 0s").exit_code == 4
+    leave("3+", 2, "2 2")
   })
 }
 
 test "stragglers restart from the latest state, and count again" with scenarios {
   with_barrier(() => {
-    for round in 1..=3 { close_with_two_pairs(round, "{round} 0") }
+    for round in 1..=3 { close_with_waiters(round, after: 10m) }
     expect_ends(start_waiters("3+", 1), 3, "excluded 1\nmembers 1+ 1- 2+ 2-\nnext 4\n")
     expect run_command("join run 3- --out state3-")
       == CommandResult { stdout: "excluded 3\nmembers 1+ 1- 2+ 2-\nnext 4\n" }
@@ -560,9 +586,9 @@ test "status says who the open round is waiting for" with scenarios {
   with_barrier(() => {
     expect run_command("status run").stdout.lines()[..3]
       == ["round 1", "quorum 2 of 3", "missing 1+"]
-    close_with_two_pairs(1, "1 1")
+    close_with_waiters(1, after: 10m, result: "1 1")
     before = Clock.now()
-    expect run_command(arrival("2-", 2, "1 2") + " --timeout 0s").exit_code == 4
+    leave("2-", 2, "1 2")
     clock = read_file("run/rounds/2/clock") else panic("the deadline is running")
     first_result = json.parse(clock).at("started").decode<Moment>()
     expect before <= first_result <= Clock.now()
@@ -584,7 +610,10 @@ test "status says who the open round is waiting for" with scenarios {
 
 test "show prints any closed round" with scenarios {
   with_barrier(() => {
-    for round in 1..=2 { close_with_two_pairs(round, "{round} 0.25") }
+    for round in 1..=2 {
+      close_with_waiters(round, after: 10m, result: "{round} 0.25")
+    }
+
     expect run_command("show run 1") == CommandResult { stdout: "members 1+ 1- 2+ 2-\n1\n0.25\n" }
     expect run_command("show run 3") == refused("round 3 hasn't closed")
   })
@@ -625,7 +654,7 @@ test "a state of several blocks is averaged from the kept members, position by p
     expect run_command(init_run) == CommandResult {}
     for name in "1+ 1- 2- 3+ 3-".words() {
       result = numbers_from(weights[name], size)
-      expect run_command(arrival(name, 1, result) + " --timeout 0s").exit_code == 4
+      leave(name, 1, result)
     }
 
     wait(10m)
@@ -711,7 +740,7 @@ test "a disk that has hard links but no such rename, like NFS, makes a barrier" 
   with_machine(() => {
     use_disk(true, false)
     for _ in 0..2 { expect run_command(init_run) == CommandResult {} }
-    for round in 1..=2 { close_with_two_pairs(round, "{round} 0") }
+    for round in 1..=2 { close_with_waiters(round, after: 10m) }
     expect names_below("run").all(name => not name.contains("draft"))
   })
 }
@@ -735,7 +764,7 @@ test "whatever fails, a straggler that was told to restart is let in" with scena
     power_loss()
     if told.exit_code != 3 { expect run_command(command).exit_code == 3 }
     expect read_file("state3-") == "45\n1\n"
-    expect run_command(arrival("3-", 2, "2 2") + " --timeout 0s").exit_code == 4
+    leave("3-", 2, "2 2")
   })
 }
 
@@ -769,25 +798,18 @@ test "a closed round's folder can be removed while a slow member is still at wor
   })
 }
 
-// Leaves the results of pairs 1 and 2 in a round, and lets its deadline pass with nobody waiting.
-fn leave_until_overdue(round: Int, result: Str) {
-  for name in "1+ 1- 2+ 2-".words() {
-    expect run_command(arrival(name, round, result) + " --timeout 0s").exit_code == 4
-  }
-
-  wait(10m)
-}
-
 // Round 1 has left pair 3 behind, and 3+ has been restarted. Round 2 closes and is removed at some
 // step of a straggler's command, which has to end as if that had come wholly before or after it.
 fn expect_outlasts_removal(command: Str, exit_code: Int, reports: [Text]) {
   with_barrier(() => {
-    leave_until_overdue(1, "1 1")
+    leave("1+ 1- 2+ 2-", 1, "1 1")
+    wait(10m)
     for name in ["1+", "3+"] {
       expect run_command("join run {name} --out state{name}").exit_code == 0
     }
 
-    leave_until_overdue(2, "2 2")
+    leave("1+ 1- 2+ 2-", 2, "2 2")
+    wait(10m)
     write_file("late", "900 900")
     (slow, _) = freeze_at_each_step("{command} --out state", 260, _ => {
       expect run_past_closer("join run 1+ --out state1+").exit_code == 0
@@ -827,8 +849,8 @@ fn told_to_join(round: Int) -> CommandResult { CommandResult { ..removed(round),
 
 test "a round whose verdict was removed doesn't close again" with scenarios {
   with_barrier(() => {
-    expect run_command(arrival("3+", 1, "8 8") + " --timeout 0s").exit_code == 4
-    for round in 1..=2 { close_with_two_pairs(round, "2 2") }
+    leave("3+", 1, "8 8")
+    for round in 1..=2 { close_with_waiters(round, after: 10m, result: "2 2") }
     remove_file("run/closed/1")
     if each(false, true) { io.remove_tree("run/rounds/1") }
     write_file("state3-", "mine")
@@ -845,18 +867,18 @@ test "a round whose verdict was removed doesn't close again" with scenarios {
 
 test "closing a round discards the last one's drafts, and nothing else" with scenarios {
   with_barrier(() => {
-    close_with_two_pairs(1, "1 1")
+    close_with_waiters(1, after: 10m, result: "1 1")
     write_file("run/rounds/1/notes", "mine")
     before = files_in("run/rounds/1")
     for round in 1..=2 { write_file("run/rounds/{round}/draft-0", "") }
-    close_with_two_pairs(2, "2 2")
+    close_with_waiters(2, after: 10m, result: "2 2")
     expect files_in("run/rounds/1") == before and read_file("run/rounds/2/draft-0") == ""
   })
 }
 
 test "a verdict that's left among removed ones still stands" with scenarios {
   with_barrier(() => {
-    for round in 1..=4 { close_with_two_pairs(round, "{round} 0") }
+    for round in 1..=4 { close_with_waiters(round, after: 10m) }
     for round in 2..=3 { remove_file("run/closed/{round}") }
     for round in 1..=3 { io.remove_tree("run/rounds/{round}") }
     expect run_command(arrival("1+", 3, "32 32") + " --timeout 0s") == told_to_join(3)
@@ -881,10 +903,7 @@ test "a barrier that was saved and cleared out before removal was allowed still 
     expect run_command(arrival("3+", 1, "32") + " --timeout 0s")
       == CommandResult { exit_code: 3, stdout: exclusion(1, 5) }
     expect run_command("status run").stdout.starts_with("round 5\n")
-    for name in "1+ 1- 2+".words() {
-      expect run_command(arrival(name, 5, "7") + " --timeout 0s").exit_code == 4
-    }
-
+    leave("1+ 1- 2+", 5, "7")
     expect run_command(arrival("2-", 5, "3")).stdout == "kept 5\nmembers 1+ 1- 2+ 2-\nnext 6\n"
     expect read_file("state2-") == "6\n"
   })
@@ -897,7 +916,7 @@ test "a suspended waiter whose verdict was removed is told to join" with scenari
     joining = start_command("join run 3+ --out state")
     wait(1s)
     for waiter in [arriving, joining] { waiter.signal(:stop) }
-    for round in 1..=2 { close_with_two_pairs(round, "{round} 0") }
+    for round in 1..=2 { close_with_waiters(round, after: 10m) }
     remove_file("run/closed/1")
     if each(false, true) { io.remove_tree("run/rounds/1") }
 
@@ -909,23 +928,12 @@ test "a suspended waiter whose verdict was removed is told to join" with scenari
   })
 }
 
-// Has pairs 1 and 2 close a round with the numbers "N 0", though another member may be frozen. The
-// clock jumps to the deadline, since the simulation fails a listing that's frozen for 30 seconds.
-fn close_without_waiting(round: Int) {
-  for name in "1+ 1- 2+ 2-".words() {
-    expect run_command(arrival(name, round, "{round} 0") + " --timeout 0s").exit_code == 4
-  }
-
-  move_clock(10m)
-  expect run_command("join run 1+ --out state1+ --timeout 0s").exit_code == 0
-}
-
 test "a waiter that was only briefly suspended notices a removed verdict at once" with scenarios {
   with_barrier(() => {
     waiter = start_command(arrival("3+", 1, "8 8"))
     wait(1s + 100ms)
     waiter.signal(:stop)
-    for round in 1..=2 { close_without_waiting(round) }
+    for round in 1..=2 { close_by_clock_jump(round) }
     io.remove("run/closed/1")
     io.remove_tree("run/rounds/1")
     waiter.signal(:cont)
@@ -941,7 +949,7 @@ test "wherever a closer is frozen, it can't bring back a verdict that was remove
     keeps_results = each(true, false)
     (slow, shown) = freeze_at_each_step(command, 240, _ => {
       expect run_past_closer(weighted_arrival("1+")).exit_code == 0
-      close_without_waiting(2)
+      close_by_clock_jump(2)
       first = run_command("show run 1").stdout
       io.remove("run/closed/1")
       if not keeps_results { io.remove_tree("run/rounds/1") }
@@ -963,11 +971,11 @@ test "wherever a closer is frozen, it can't bring back a verdict that was remove
 // rounds 3 and 4 close, and some old rounds are cleared out. It has to give one of these answers.
 fn expect_outlasts_clearing(command: Str, steps: Int, cleared: [Int], answers: [Answer]) {
   with_barrier(() => {
-    for round in 1..=2 { close_without_waiting(round) }
+    for round in 1..=2 { close_by_clock_jump(round) }
     expect run_command("join run 3+ --out state3+").exit_code == 0
     write_file("late", "2 0")
     (slow, _) = freeze_at_each_step(command, steps, _ => {
-      for round in 3..=4 { close_without_waiting(round) }
+      for round in 3..=4 { close_by_clock_jump(round) }
       for round in cleared {
         io.remove("run/closed/{round}")
         io.remove_tree("run/rounds/{round}")
@@ -1065,7 +1073,7 @@ test "nor on a start that an earlier version left" with scenarios {
 
 test "whichever folder a barrier has lost, any init refuses it and changes nothing" with scenarios {
   with_barrier(() => {
-    if each(false, true) { close_without_waiting(1) }
+    if each(false, true) { close_by_clock_jump(1) }
     stand_in = each("nothing", "file", "dead link")
     for name in each("closed", "rounds", "closed rounds").words() {
       io.remove_tree("run/{name}")
@@ -1148,7 +1156,8 @@ test "so does a round's first member" with scenarios {
 test "so does a straggler that closes the round and is restarted" with scenarios {
   set_time_limit(120s)
   with_barrier(() => {
-    leave_until_overdue(1, "1 1")
+    leave("1+ 1- 2+ 2-", 1, "1 1")
+    wait(10m)
     answer = Answer { exit_code: 3, stdout: exclusion(1, 2), state: "1\n1\n" }
     expect_keeps_to_one_barrier("arrive run 3+ 1 result --out state", 220, answer)
   })
@@ -1177,7 +1186,7 @@ test "a result that's misplaced or cut short is reported, and never averaged" wi
 test "a verdict that's misplaced, cut short or not finite is reported, and never handed out"
     with scenarios {
   with_barrier(() => {
-    for round in 1..=2 { close_with_two_pairs(round, "{round} 0") }
+    for round in 1..=2 { close_with_waiters(round, after: 10m) }
     own = read_file_bytes("run/closed/2") else panic("it has closed")
     other = read_file_bytes("run/closed/1") else panic("it has closed")
     short = copy own[..own.size - 8]
@@ -1216,7 +1225,7 @@ test "wherever a start is cut, every command stops and changes nothing" with sce
   set_time_limit(120s)
   with_barrier(() => {
     round = each(1, 2)
-    if round == 2 { close_without_waiting(1) }
+    if round == 2 { close_by_clock_jump(1) }
     waiter = start_command(arrival("1+", round, "1 2"))
     wait(1s)
     cut_start(each(0..io.read("run/start").size))
@@ -1243,7 +1252,7 @@ test "wherever a start is cut, every command stops and changes nothing" with sce
 
 test "a restart that was copied from another member lets nobody in" with scenarios {
   with_barrier(() => {
-    close_with_two_pairs(1, "1 1")
+    close_with_waiters(1, after: 10m, result: "1 1")
     expect run_command("join run 3+ --out state").exit_code == 0
     note = read_file_bytes("run/rounds/2/3+.restart") else panic("it was noted")
     write_file("run/rounds/2/3-.restart", note)
@@ -1295,7 +1304,7 @@ test "a pair is aside once enough rounds have left it out, though they're cleare
     3,
     () => for round in 1..=3 {
       expect third_pair() == "missing missing"
-      close_with_two_pairs(round, "1 1")
+      close_with_waiters(round, after: 10m, result: "1 1")
       io.remove("run/closed/{round - 1}")
       io.remove_tree("run/rounds/{round}")
       if round == 3 { expect third_pair() == "aside aside" }
@@ -1303,28 +1312,22 @@ test "a pair is aside once enough rounds have left it out, though they're cleare
   )
 }
 
-// Has pairs 1 and 2 close a round that doesn't wait for pair 3, with the numbers "N 0".
-fn close_at_once(round: Int) {
-  waiters = start_waiters("1+ 1- 2+ 2-", round, "{round} 0")
-  expect_ends(waiters, 0, "kept {round}\nmembers 1+ 1- 2+ 2-\nnext {round + 1}\n")
-}
-
 // Round 2 is open, and pair 3 is aside.
 fn with_pair_aside(scene: fn()) {
   with_aside_after(1, () => {
-    close_without_waiting(1)
+    close_by_clock_jump(1)
     scene()
   })
 }
 
 test "rounds don't wait for a pair that's aside" with scenarios {
-  with_pair_aside(() => for round in 2..=4 { close_at_once(round) })
+  with_pair_aside(() => for round in 2..=4 { close_with_waiters(round, after: 0s) })
 }
 
 test "they still wait for the others until the deadline" with scenarios {
   with_machine(() => {
     expect run_command("{init_run.replace("quorum 2", "quorum 1")} --aside-after 1").exit_code == 0
-    close_with_two_pairs(1, "1 1")
+    close_with_waiters(1, after: 10m, result: "1 1")
     waiters = start_waiters("1+ 1- 2+", 2)
     wait(10m - 1ms)
     expect are_waiting(waiters)
@@ -1349,7 +1352,7 @@ test "recall changes nothing for a pair that isn't aside, and needs one of the b
     with scenarios {
   with_machine(() => {
     expect run_command(init_run + each("", " --aside-after 2")) == CommandResult {}
-    close_without_waiting(1)
+    close_by_clock_jump(1)
     before = names_below("run")
     expect run_command("recall run {each(1, 3)}") == CommandResult { stdout: "next 2\n" }
     expect run_command("recall run 4") == refused("there's no pair 4: the last one is 3")
@@ -1383,11 +1386,11 @@ test "a round waits for a pair that's recalled to it, even if it had begun witho
 
 test "a recalled pair that's left out is aside again at once" with scenarios {
   with_aside_after(2, () => {
-    for round in 1..=2 { close_without_waiting(round) }
+    for round in 1..=2 { close_by_clock_jump(round) }
     expect run_command("recall run 3").stdout == "next 3\n"
-    close_without_waiting(3)
+    close_by_clock_jump(3)
     expect third_pair() == "aside aside"
-    close_at_once(4)
+    close_with_waiters(4, after: 0s)
   })
 }
 
@@ -1395,7 +1398,7 @@ test "a recall names the round that waits for the pair, whenever others close an
     with scenarios {
   with_pair_aside(() => {
     (ran, others) = freeze_at_each_step("recall run 3", 70, _ => {
-      for round in 2..=3 { close_however(round) }
+      for round in 2..=3 { close_by_clock_jump(round, may_close_sooner: true) }
       for round in 1..=2 { clear_out(round) }
     })
 
@@ -1406,16 +1409,6 @@ test "a recall names the round that waits for the pair, whenever others close an
       expect ran == CommandResult { stdout: "next 2\n" } and third_pair() == "aside aside"
     }
   })
-}
-
-// Like `close_without_waiting`, whether or not the round waits for pair 3.
-fn close_however(round: Int) {
-  for name in "1+ 1- 2+ 2-".words() {
-    expect run_command(arrival(name, round, "{round} 0") + " --timeout 0s").exit_code is 0 | 4
-  }
-
-  move_clock(10m)
-  expect run_command("join run 1+ --out state1+ --timeout 0s").stdout.starts_with("kept {round}\n")
 }
 
 fn clear_out(round: Int) {
@@ -1439,14 +1432,14 @@ fn book(names: Str) {
 test "members that are aside wait, and come back when the others start a cycle" with scenarios {
   with_pair_aside(() => {
     arriving = start_command(arrival("3+", 1, "900 900"))
-    for round in 2..=3 { close_at_once(round) }
+    for round in 2..=3 { close_with_waiters(round, after: 0s) }
     joining = start_command("join run 3- --out state3-")
     wait(1h)
     expect are_waiting([arriving, joining]) and third_pair() == "booked booked"
     expect arriving.stderr() == booking_notice and joining.stderr() == booking_notice
     expect not run_command("status run").stdout.contains("deadline")
 
-    close_at_once(4)
+    close_with_waiters(4, after: 0s)
     expect_ends([arriving], 3, exclusion(1, 5))
     expect_ends([joining], 0, exclusion(4, 5))
     expect read_file("state3+") == "4\n0\n" and read_file("state3-") == "4\n0\n"
@@ -1464,7 +1457,7 @@ test "a waiter in the round that sets its pair aside is booked, and has one time
     arriving = start_command(arrival("3+", 1, "900 900") + " --timeout 15m")
     wait(1s)
     joining = start_command("join run 3+ --out state3+ --timeout 899s")
-    close_with_two_pairs(1, "1 1")
+    close_with_waiters(1, after: 10m, result: "1 1")
     wait(5m - 2s)
     expect are_waiting([arriving, joining]) and third_pair() == "booked aside"
     wait(1s)
@@ -1478,7 +1471,7 @@ test "a booking outlasts its command and any clearing out, until a call back use
   with_pair_aside(() => {
     book("3+")
     for round in 2..=4 {
-      close_at_once(round)
+      close_with_waiters(round, after: 0s)
       clear_out(round - 1)
       io.remove_tree("run/rounds/{round}")
       expect third_pair() == "booked aside"
@@ -1486,20 +1479,20 @@ test "a booking outlasts its command and any clearing out, until a call back use
 
     if each(false, true) {
       book("3-")
-      close_at_once(5)
+      close_with_waiters(5, after: 0s)
     } else {
-      close_at_once(5)
+      close_with_waiters(5, after: 0s)
       expect run_command("recall run 3").stdout == "next 6\n"
     }
 
     clear_out(4)
     expect third_pair() == "missing missing"
-    close_without_waiting(6)
+    close_by_clock_jump(6)
     clear_out(5)
     io.remove_tree("run/rounds/6")
     expect third_pair() == "aside aside"
     book("3-")
-    close_at_once(7)
+    close_with_waiters(7, after: 0s)
     expect third_pair() == "aside booked"
   })
 }
@@ -1514,7 +1507,7 @@ test "a recall answers a booked waiter, and one that slept through it books agai
     expect_ends([awake], 3, exclusion(1, 2))
     expect read_file("state3+") == "1\n0\n"
 
-    close_without_waiting(2)
+    close_by_clock_jump(2)
     asleep.signal(:cont)
     wait(1s)
     expect are_waiting([asleep]) and third_pair() == "aside booked"
@@ -1525,7 +1518,7 @@ test "a booked arrive is refused once its verdict has gone, and a join waits on"
   with_pair_aside(() => {
     arriving = start_command(arrival("3+", 1, "900 900"))
     joining = start_command("join run 3+ --out state")
-    close_at_once(2)
+    close_with_waiters(2, after: 0s)
     wait(1s + 100ms)
     is_suspended = each(false, true)
     if is_suspended { arriving.signal(:stop) }
@@ -1543,18 +1536,11 @@ test "a booked arrive is refused once its verdict has gone, and a join waits on"
   })
 }
 
-// Leaves these members' results in a round that stays open, with nobody waiting.
-fn leave(names: Str, round: Int) {
-  for name in names.words() {
-    expect run_command(arrival(name, round, "{round} 0") + " --timeout 0s").exit_code == 4
-  }
-}
-
 test "a booked waiter closes a round at its deadline, which runs from its first result"
     with scenarios {
   with_machine(() => {
     expect run_command("{init_run.replace("quorum 2", "quorum 1")} --aside-after 1").exit_code == 0
-    close_without_waiting(1)
+    close_by_clock_jump(1)
     waiters = start_waiters("3+ 3-", 1)
     wait(24h)
     leave("1+ 1- 2+", 2)
@@ -1600,7 +1586,7 @@ test "a booked member calls its pair back to a round that has stalled" with scen
 test "so does one that comes to it and doesn't wait, but not for another pair" with scenarios {
   with_machine(() => {
     expect run_command("{init_run.replace("pairs 3", "pairs 4")} --aside-after 1").exit_code == 0
-    close_without_waiting(1)
+    close_by_clock_jump(1)
     expect run_command("join run 4+ --out state4+ --timeout 0s").exit_code == 4
     leave("1+ 1- 2+", 2)
     wait(10m)
@@ -1670,7 +1656,7 @@ test "a pair that's booked at any step of a closing is called back within two" w
     expect run_command("join run 1+ --out state1+ --timeout 0s").exit_code == 0
     clear_out(1)
     io.remove_tree("run/rounds/2")
-    if third_pair() == "booked booked" { close_at_once(3) }
+    if third_pair() == "booked booked" { close_with_waiters(3, after: 0s) }
     expect third_pair() == "missing missing"
   })
 }
@@ -1713,7 +1699,7 @@ test "a member is booked, however many rounds close and are cleared out at any o
     (slow, others) = freeze_at_each_step("join run 3+ --out state --timeout 0s", 170, _ => {
       was_booked = third_pair() == "booked booked"
       if is_recalled { expect run_command("recall run 3").stdout == "next 2\n" }
-      for round in 2..=4 { close_however(round) }
+      for round in 2..=4 { close_by_clock_jump(round, may_close_sooner: true) }
       for round in 1..=3 { clear_out(round) }
       was_booked
     })
@@ -1738,7 +1724,7 @@ test "members that book while others close all get one state, from a round that 
     runs = simulate(only: [], () => tasks.map(commands, command => run_command(command)))
     expect runs[2..].all(ran => ran.stdout == "kept 2\nmembers 1+ 1- 2+ 2-\nnext 3\n")
     next = if third_pair() == "booked booked" { 4 } else { 3 }
-    if next == 4 { close_at_once(3) }
+    if next == 4 { close_with_waiters(3, after: 0s) }
     for i, name in ["3+", "3-"] {
       ran = if runs[i].exit_code == 4 { run_command(commands[i]) } else { runs[i] }
       expect ran.exit_code == 3 and ran.stdout == exclusion(1, next)
@@ -1917,7 +1903,7 @@ test "clear removes a damaged verdict, but doesn't take one for the latest" with
 
 test "clear spares what a verdict with a damaged number can be made again from" with scenarios {
   with_barrier(() => {
-    for round in 1..=3 { close_with_two_pairs(round, "1 1.5") }
+    for round in 1..=3 { close_with_waiters(round, after: 10m, result: "1 1.5") }
     var verdict = read_file_bytes("run/closed/3") else panic("it has closed")
     verdict[verdict.size - 1] = 0x7f
     write_file("run/closed/3", verdict)
@@ -2028,7 +2014,7 @@ test "clear doesn't go into a disk that's mounted in a round's folder" with scen
 // Rounds 1 to 3 have closed without pair 3.
 fn with_three_rounds(scene: fn()) {
   with_barrier(() => {
-    for round in 1..=3 { close_without_waiting(round) }
+    for round in 1..=3 { close_by_clock_jump(round) }
     scene()
   })
 }
@@ -2045,7 +2031,7 @@ test "a clear that's frozen at any step holds nobody up, and the oldest verdicts
     ran = clear_around(3, () => {
       expect io.list_names("run/closed").join(" ") is "1 2 3" | "2 3" | "3"
       expect run_command("join run 3+ --out state") == CommandResult { stdout: exclusion(3, 4) }
-      close_without_waiting(4)
+      close_by_clock_jump(4)
       expect run_command("show run 4").stdout == "members 1+ 1- 2+ 2-\n4\n0\n"
     })
 
@@ -2074,7 +2060,7 @@ test "nor by another clear, even one that goes further" with scenarios {
   with_three_rounds(() => {
     is_made_again = each(false, true)
     ran = clear_around(2, () => {
-      close_without_waiting(4)
+      close_by_clock_jump(4)
       expect run_command("clear run 4").exit_code == 0
       if is_made_again { plant_result("3+", 1) }
     })
@@ -2087,7 +2073,7 @@ test "nor by another clear, even one that goes further" with scenarios {
 test "clear keeps to one barrier" with scenarios {
   set_time_limit(120s)
   with_barrier(() => {
-    for round in 1..=2 { close_without_waiting(round) }
+    for round in 1..=2 { close_by_clock_jump(round) }
     keeps_old = each(false, true)
     (ran, new_files) = freeze_at_each_step("clear run 1", 120, _ => {
       start_again(keeps_old, "1+ 1- 2+")
@@ -2119,8 +2105,9 @@ test "whatever fails, clear spares the later rounds, and can be finished for goo
 test "a power cut can't take back a verdict that clear relied on" with scenarios {
   set_time_limit(120s)
   with_barrier(() => {
-    close_without_waiting(1)
-    leave_until_overdue(2, "2 0")
+    close_by_clock_jump(1)
+    leave("1+ 1- 2+ 2-", 2)
+    wait(10m)
     _ = freeze_at_each_step("join run 1+ --out state", 200, caller => {
       sim.kill(caller)
       run_command("clear run 2")
@@ -2140,7 +2127,7 @@ test "a closer that's frozen at any step can't bring back what clear removed" wi
       expect run_past_closer(weighted_arrival("1+")).exit_code == 0
       first = run_command("show run 1").stdout
       expect run_command("clear run 1").stdout == "cleared 1\n"
-      close_without_waiting(2)
+      close_by_clock_jump(2)
       expect run_command("clear run 1") == cleared([1])
       first
     })
