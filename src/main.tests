@@ -10,6 +10,10 @@ import server/scenarios {
   CommandResult, HostProcess, check_all_or_nothing, check_concurrent, move_clock, power_loss,
   read_file_bytes, remove_file, read_file, run_command, start_command, wait, write_file,
 }
+import ./tests/support/planted {
+  one_absence, plant_bookings, plant_restart, plant_results, plant_start, plant_verdict,
+  planted_number, record, verdict_header,
+}
 
 const init_run = "init run first --pairs 3 --quorum 2 --deadline 10m"
 
@@ -544,7 +548,7 @@ fn frozen_closer(name: Str, round: Int = 1) -> HostProcess {
 fn with_full_round(scene: fn()) {
   with_barrier(() => {
     leave("1+ 1- 2+ 2- 3+", 1)
-    plant_result("3-", 1)
+    plant_results("3-", 1)
     scene()
   })
 }
@@ -572,7 +576,7 @@ test "a clock that jumps doesn't keep short timeouts behind a frozen closer" wit
 test "a booked member's timeout leaves a closer alone too, and then takes over" with scenarios {
   with_pair_aside(() => {
     leave("1+ 1- 2+", 2)
-    plant_result("2-", 2)
+    plant_results("2-", 2)
     _ = frozen_closer("2+", 2)
     book("3+")
     expect run_command("show run 2") == refused("round 2 hasn't closed")
@@ -891,13 +895,9 @@ test "a verdict that's left among removed ones still stands" with scenarios {
 test "a barrier that was saved and cleared out before removal was allowed still works"
     with scenarios {
   with_machine(() => {
-    saved = [
-      ("start", `{"ensemble":{"pairs":3,"quorum":2},"deadline_ms":0}`),
-      ("closed/1", `{"round":1,"pairs":[1,2]}`),
-      ("closed/4", `{"round":4,"pairs":[1,2]}`),
-      ("rounds/4/1+.result", `{"round":4,"member":"1+"}`),
-    ]
-    for (name, header) in saved { write_file("run/{name}", "{header}\n@@@@@@@@") }
+    plant_start(pairs: 3, quorum: 2, size: 1)
+    for round in [1, 4] { plant_verdict(round, [1, 2], size: 1) }
+    plant_results("1+", 4, size: 1)
 
     expect run_command(arrival("1+", 3, "32") + " --timeout 0s") == told_to_join(3)
     expect run_command(arrival("3+", 1, "32") + " --timeout 0s")
@@ -1066,8 +1066,8 @@ test "a new run can't begin on the start that an old waiter still holds" with sc
 
 test "nor on a start that an earlier version left" with scenarios {
   with_machine(() => {
-    write_file("run/start", saved_start)
-    expect repeat_saved_init() == half_removed and io.list_names("run") == ["start"]
+    plant_start(pairs: 2, quorum: 1, size: 1)
+    expect repeat_planted_init() == half_removed and io.list_names("run") == ["start"]
   })
 }
 
@@ -1215,7 +1215,7 @@ test "a starting state that's cut between two numbers isn't handed out" with sce
 
 test "nor is one from an earlier version that has no number left" with scenarios {
   with_machine(() => {
-    write_file("run/start", saved_start.trim_suffix("@@@@@@@@"))
+    plant_start(pairs: 2, quorum: 1, size: 0)
     for name in ["closed", "rounds"] { write_file("run/{name}/notes", "hello\n") }
     expect run_command("join run 1+ --out state --timeout 0s") == damaged_start
   })
@@ -1337,10 +1337,7 @@ test "they still wait for the others until the deadline" with scenarios {
 
 test "a member that's aside can't leave a result, even with a restart" with scenarios {
   with_pair_aside(() => {
-    if each(false, true) {
-      write_file("run/rounds/2/3+.restart", `{"round":2,"member":"3+"}` + "\n")
-    }
-
+    if each(false, true) { plant_restart("3+", 2) }
     before = files_in("run")
     expect run_command(arrival("3+", 2, "900 900"))
       == refused("this member was left behind and set aside, and has to join before round 2")
@@ -1554,23 +1551,17 @@ test "a booked waiter closes a round at its deadline, which runs from its first 
 test "a member is booked before it closes a round, so its booking counts" with scenarios {
   with_pair_aside(() => {
     book("3+")
-    for name in "1+ 1- 2+ 2-".words() { plant_result(name, 2) }
+    plant_results("1+ 1- 2+ 2-", 2)
     expect run_command("join run 3- --out state --timeout 0s")
       == CommandResult { stdout: exclusion(2, 3), stderr: booking_notice }
   })
-}
-
-// Leaves a result as a member does that's killed before it starts the round's clock.
-fn plant_result(name: Str, round: Int, numbers: Str = "@@@@@@@@@@@@@@@@") {
-  header = json.object().put("round", round).text("member", name).finish()
-  write_file("run/rounds/{round}/{name}.result", "{header}\n{numbers}")
 }
 
 test "a booked member calls its pair back to a round that has stalled" with scenarios {
   with_pair_aside(() => {
     waiter = start_command(arrival("3+", 1, "900 900"))
     wait(1h)
-    if each(false, true) { leave("1+", 2) } else { plant_result("1+", 2) }
+    if each(false, true) { leave("1+", 2) } else { plant_results("1+", 2) }
     wait(10m - 1s)
     expect are_waiting([waiter]) and third_pair() == "booked aside"
     wait(1s)
@@ -1601,19 +1592,19 @@ test "a pair is set aside, booked and called back, from results that were left b
   with_machine(() => {
     init = "init run - --pairs 3 --quorum 2 --deadline 2s --aside-after 1"
     expect run_command(init, input: "280\n") == CommandResult {}
-    for name in "1+ 1- 2+ 2-".words() { plant_result(name, 1, "@@@@@@@@") }
+    plant_results("1+ 1- 2+ 2-", 1, size: 1)
     expect run_command(arrival("3+", 1, "8") + " --timeout 4s") == still_aside
     expect run_command("status run").stdout
       == "round 2\nquorum 2 of 3\nmissing 1+\nmissing 1-\nmissing 2+\nmissing 2-\nbooked 3+\naside 3-\n"
     book("3-")
 
-    for name in "1+ 1- 2+".words() { plant_result(name, 2, "@@@@@@@@") }
+    plant_results("1+ 1- 2+", 2, size: 1)
     expect run_command(arrival("2-", 2, "32") + " --timeout 0s")
       == CommandResult { stdout: "kept 2\nmembers 1+ 1- 2+ 2-\nnext 3\n" }
     expect run_command(arrival("3+", 1, "8") + " --timeout 0s")
       == CommandResult { exit_code: 3, stdout: exclusion(1, 3) }
 
-    for name in "1+ 1- 2+".words() { plant_result(name, 3, "@@@@@@@@") }
+    plant_results("1+ 1- 2+", 3, size: 1)
     expect run_command(arrival("2-", 3, "32") + " --timeout 0s") == CommandResult {
       exit_code: 4,
       stderr: "meet: round 3 is still open, and this member's result stays in it\n",
@@ -1626,9 +1617,7 @@ test "a pair is set aside, booked and called back, from results that were left b
 test "a verdict with an absence that can't be true is reported" with scenarios {
   with_closable_round(() => {
     (missed, awaited) = each((Int.max_value(), 1), (2, 1), (1, 3))
-    absence = json.object().put("missed", missed).put("awaited", awaited).finish()
-    header = `{"round":1,"pairs":[1,2],"absences":[[3,` + absence + `]]}`
-    write_file("run/closed/1", "{header}\n@@@@@@@@@@@@@@@@")
+    plant_verdict(1, [1, 2], size: 2, absences: one_absence(3, missed, awaited))
     expect run_command("join run 1+ --out state") == refused(`"run/closed/1" is damaged`)
   })
 }
@@ -1636,7 +1625,7 @@ test "a verdict with an absence that can't be true is reported" with scenarios {
 // Round 2 has all of its results, and nobody is waiting in it.
 fn with_closable_round(scene: fn()) {
   with_pair_aside(() => {
-    for name in "1+ 1- 2+ 2-".words() { plant_result(name, 2) }
+    plant_results("1+ 1- 2+ 2-", 2)
     scene()
   })
 }
@@ -1649,7 +1638,7 @@ test "a pair that's booked at any step of a closing is called back within two" w
       if dies { sim.kill(caller) }
 
       // These are planted, since a member that booked itself would also close the round.
-      for name in ["3+", "3-"] { plant_booking(name) }
+      plant_bookings("3+ 3-")
     })
 
     if seen is none { return }
@@ -1661,16 +1650,11 @@ test "a pair that's booked at any step of a closing is called back within two" w
   })
 }
 
-fn plant_booking(name: Str) {
-  header = json.object().put("round", 1).text("member", name).finish()
-  write_file("run/bookings/{name}.after-1", "{header}\n")
-}
-
 test "a recall at any step of a closing counts or lapses, whatever is then cleared out"
     with scenarios {
   set_time_limit(120s)
   with_closable_round(() => {
-    plant_booking("3+")
+    plant_bookings("3+")
     (closer, recalled) = freeze_at_each_step(
       "join run 1+ --out state1+ --timeout 0s",
       220,
@@ -1767,17 +1751,14 @@ fn cleared(rounds: [Int]) -> CommandResult {
 // Rounds 9 to 12 have closed without pair 2, which is aside, and round 13 has one result.
 fn with_saved_rounds(scene: fn()) {
   with_machine(() => {
-    plan = `{"ensemble":{"pairs":2,"quorum":1},"deadline_ms":0,"aside_after":1}`
-    write_file("run/start", "{plan}\n@@@@@@@@")
-    plant_booking("2+")
+    plant_start(pairs: 2, quorum: 1, size: 1, aside_after: 1)
+    plant_bookings("2+")
     for round in 9..=12 {
-      absences = `[[2,{"missed":` + "{round}" + `,"awaited":1}]]`
-      header = `{"round":` + "{round}" + `,"pairs":[1],"absences":` + absences + `}`
-      write_file("run/closed/{round}", "{header}\n@@@@@@@@")
-      for name in ["1+", "1-"] { plant_result(name, round, "@@@@@@@@") }
+      plant_verdict(round, [1], size: 1, absences: one_absence(2, missed: round, awaited: 1))
+      plant_results("1+ 1-", round, size: 1)
     }
 
-    plant_result("1+", 13, "@@@@@@@@")
+    plant_results("1+", 13, size: 1)
     scene()
   })
 }
@@ -1791,29 +1772,26 @@ test "clear removes the rounds up to one, and passes over what's gone" with scen
     expect run_command("clear run 10") == cleared([])
     expect run_command("clear run 13") == refused("round 13 hasn't closed")
     expect run_command("show run 11")
-      == CommandResult { stdout: "members 1+ 1-\n32.501960784313724\n" }
+      == CommandResult { stdout: "members 1+ 1-\n{planted_number}\n" }
 
-    plant_result("1+", 2, "@@@@@@@@")
+    plant_results("1+", 2, size: 1)
     expect run_command("clear run 11") == cleared([2, 11])
     expect run_command("status run") == CommandResult { stdout: saved_status }
     expect io.list_names("run/closed") == ["12"] and io.list_names("run/rounds") == ["12", "13"]
   })
 }
 
-const saved_start = `{"ensemble":{"pairs":2,"quorum":1},"deadline_ms":0}` + "\n@@@@@@@@"
-
-// Repeats the `init` with which an earlier version made `saved_start`.
-fn repeat_saved_init() -> CommandResult {
-  run_command("init run - --pairs 2 --quorum 1 --deadline 0s", input: "32.501960784313724\n")
+// Repeats the `init` that made a planted start, of two pairs and one number.
+fn repeat_planted_init() -> CommandResult {
+  run_command("init run - --pairs 2 --quorum 1 --deadline 0s", input: "{planted_number}\n")
 }
 
 test "a member whose round was cleared can tell that from other refusals, and join" with scenarios {
   with_machine(() => {
-    write_file("run/start", saved_start)
+    plant_start(pairs: 2, quorum: 1, size: 1)
     for round in 1..=2 {
-      header = `{"round":` + "{round}" + `,"pairs":[1],"absences":[]}`
-      write_file("run/closed/{round}", "{header}\n@@@@@@@@")
-      for name in ["1+", "1-"] { plant_result(name, round, "@@@@@@@@") }
+      plant_verdict(round, [1], size: 1, absences: "[]")
+      plant_results("1+ 1-", round, size: 1)
     }
 
     expect run_command("clear run 1") == cleared([1])
@@ -1822,10 +1800,10 @@ test "a member whose round was cleared can tell that from other refusals, and jo
       == refused("this member was left behind, and has to join before round 3")
     expect run_command("join run 2- --out state --timeout 0s")
       == CommandResult { stdout: "excluded 2\nmembers 1+ 1-\nnext 3\n" }
-    expect repeat_saved_init() == CommandResult {}
+    expect repeat_planted_init() == CommandResult {}
 
     // A draft doesn't show that anyone is still closing.
-    plant_result("1+", 3, "@@@@@@@@")
+    plant_results("1+", 3, size: 1)
     write_file("run/rounds/3/draft-0123456789abcdef0123456789abcdef", "")
     expect run_command(arrival("1-", 3, "32") + " --timeout 0s")
       == CommandResult { stdout: "kept 3\nmembers 1+ 1-\nnext 4\n" }
@@ -1917,17 +1895,16 @@ test "clear spares what a verdict with a damaged number can be made again from" 
 
 test "clear refuses a latest verdict just when show calls it damaged" with scenarios {
   with_machine(() => {
-    stored = "@@@@@@@@".repeat(8192 + 2)
-    write_file("run/start", saved_start.replace("@@@@@@@@", stored))
-    write_file("run/closed/1", `{"round":1,"pairs":[1]}` + "\n{stored}")
-    for round in 1..=2 { plant_result("1+", round) }
+    size = 8192 + 2
+    plant_start(pairs: 2, quorum: 1, size: size)
+    plant_verdict(1, [1], size)
+    for round in 1..=2 { plant_results("1+", round) }
 
     // The damage is in the header, or at either end of a block of numbers.
-    header = `{"round":2,"pairs":[1]}` + "\n"
-    var verdict = concat([header, stored])
-    at = each(
-      List.filled_by(header.size, i => i) + [0, 8191, 8192, 8193].map(i => header.size + 8 * i)
-    )
+    header = verdict_header(2, [1])
+    start = header.size + 1
+    var verdict = copy record(header, size).bytes
+    at = each(List.filled_by(start, i => i) + [0, 8191, 8192, 8193].map(i => start + 8 * i))
     match each("cut", "flipped", "infinite", "not a number") {
       "cut" => verdict.truncate(at)
       "flipped" => verdict[at] ^= 1
@@ -2046,7 +2023,7 @@ test "clear isn't stopped by a slow member that's still writing in a round's fol
   set_time_limit(120s)
   with_three_rounds(() => {
     ran = clear_around(2, () => {
-      plant_result("3+", 1)
+      plant_results("3+", 1)
       io.make_folders("run/rounds/2/turn-1")
     })
 
@@ -2062,7 +2039,7 @@ test "nor by another clear, even one that goes further" with scenarios {
     ran = clear_around(2, () => {
       close_by_clock_jump(4)
       expect run_command("clear run 4").exit_code == 0
-      if is_made_again { plant_result("3+", 1) }
+      if is_made_again { plant_results("3+", 1) }
     })
 
     expect ran == cleared([]) or ran == cleared([1]) or ran == cleared([1, 2])
