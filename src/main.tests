@@ -445,7 +445,8 @@ test "a closer that freezes or dies at any step can't hold up or split the other
   })
 }
 
-test "nor can a round's first member, which starts its clock" with scenarios {
+test "a round's first member can't hold up the others, at whatever step it freezes or dies"
+    with scenarios {
   with_barrier(() => {
     command = arrival("3+", 1, "900 900") + " --timeout 0s"
     dies = each(false, true)
@@ -829,17 +830,18 @@ fn exclusion(round: Int, next: Int) -> Text {
   "excluded {round}\nmembers 1+ 1- 2+ 2-\nnext {next}\n"
 }
 
-test "so can one that a straggler is coming back into" with scenarios {
+test "a round's folder can be removed while a straggler is coming back into it" with scenarios {
   set_time_limit(120s)
   expect_outlasts_removal("arrive run 3+ 2 late", 3, [exclusion(2, 3)])
 }
 
-test "or one that a late member is being restarted for" with scenarios {
+test "a round's folder can be removed while a late member is being restarted for it"
+    with scenarios {
   set_time_limit(120s)
   expect_outlasts_removal("arrive run 3- 1 late", 3, [exclusion(1, 2), exclusion(1, 3)])
 }
 
-test "or one that a straggler is joining" with scenarios {
+test "a round's folder can be removed while a straggler is joining it" with scenarios {
   set_time_limit(120s)
   expect_outlasts_removal("join run 3-", 0, [exclusion(1, 2), exclusion(2, 3)])
 }
@@ -999,7 +1001,8 @@ test "join gets the latest state, whenever older verdicts are removed" with scen
   expect_outlasts_clearing("join run 3- --out state", 120, [1, 2, 3], answers)
 }
 
-test "so does a straggler whose own verdict stays" with scenarios {
+test "a straggler whose own verdict stays gets the latest state, whenever others are removed"
+    with scenarios {
   set_time_limit(120s)
   answers = [restart(3, 1, 3), restart(3, 1, 5)]
   expect_outlasts_clearing("arrive run 3- 1 late --out state", 120, [2, 3], answers)
@@ -1018,7 +1021,7 @@ test "arrive tells all of a verdict that's being removed, or nothing" with scena
   expect_outlasts_clearing("arrive run 2+ 2 late --out state", 90, [1, 2, 3], answers)
 }
 
-test "so does show" with scenarios {
+test "show prints all of a verdict that's being removed, or nothing" with scenarios {
   set_time_limit(120s)
   answers = [
     Answer { exit_code: 0, stdout: "members 1+ 1- 2+ 2-\n2\n0\n" },
@@ -1064,7 +1067,7 @@ test "a new run can't begin on the start that an old waiter still holds" with sc
   })
 }
 
-test "nor on a start that an earlier version left" with scenarios {
+test "a new run can't begin on a start that an earlier version left" with scenarios {
   with_machine(() => {
     plant_start(pairs: 2, quorum: 1, size: 1)
     expect repeat_planted_init() == half_removed and io.list_names("run") == ["start"]
@@ -1145,7 +1148,7 @@ test "a member that's starting keeps to one barrier" with scenarios {
   })
 }
 
-test "so does a round's first member" with scenarios {
+test "a round's first member keeps to one barrier" with scenarios {
   set_time_limit(120s)
   with_barrier(() => {
     command = "arrive run 3+ 1 result --out state --timeout 0s"
@@ -1153,7 +1156,7 @@ test "so does a round's first member" with scenarios {
   })
 }
 
-test "so does a straggler that closes the round and is restarted" with scenarios {
+test "a straggler that closes the round and is restarted keeps to one barrier" with scenarios {
   set_time_limit(120s)
   with_barrier(() => {
     leave("1+ 1- 2+ 2-", 1, "1 1")
@@ -1163,7 +1166,7 @@ test "so does a straggler that closes the round and is restarted" with scenarios
   })
 }
 
-test "so does status" with scenarios {
+test "status keeps to one barrier" with scenarios {
   set_time_limit(120s)
   with_barrier(() => {
     answer = Answer { exit_code: 0, stdout: run_command("status run").stdout }
@@ -1213,7 +1216,7 @@ test "a starting state that's cut between two numbers isn't handed out" with sce
   })
 }
 
-test "nor is one from an earlier version that has no number left" with scenarios {
+test "an earlier version's start that has no number left isn't handed out" with scenarios {
   with_machine(() => {
     plant_start(pairs: 2, quorum: 1, size: 0)
     for name in ["closed", "rounds"] { write_file("run/{name}/notes", "hello\n") }
@@ -1324,7 +1327,7 @@ test "rounds don't wait for a pair that's aside" with scenarios {
   with_pair_aside(() => for round in 2..=4 { close_with_waiters(round, after: 0s) })
 }
 
-test "they still wait for the others until the deadline" with scenarios {
+test "with a pair aside, a round still waits for the others until its deadline" with scenarios {
   with_machine(() => {
     expect run_command("{init_run.replace("quorum 2", "quorum 1")} --aside-after 1").exit_code == 0
     close_with_waiters(1, after: 10m, result: "1 1")
@@ -1574,7 +1577,8 @@ test "a booked member calls its pair back to a round that has stalled" with scen
   })
 }
 
-test "so does one that comes to it and doesn't wait, but not for another pair" with scenarios {
+test "a booked member that doesn't wait calls its pair back to a stalled round, and no other"
+    with scenarios {
   with_machine(() => {
     expect run_command("{init_run.replace("pairs 3", "pairs 4")} --aside-after 1").exit_code == 0
     close_by_clock_jump(1)
@@ -2032,7 +2036,7 @@ test "clear isn't stopped by a slow member that's still writing in a round's fol
   })
 }
 
-test "nor by another clear, even one that goes further" with scenarios {
+test "clear isn't stopped by another clear, even one that goes further" with scenarios {
   set_time_limit(120s)
   with_three_rounds(() => {
     is_made_again = each(false, true)
@@ -2263,7 +2267,7 @@ test "round after round, the commands agree with a plain model" (seed: u64) with
   })
 }
 
-test "so they do when pairs are set aside" (seed: u64) with scenarios {
+test "with pairs set aside, the commands agree with a plain model" (seed: u64) with scenarios {
   set_time_limit(120s)
   var rng = random.new(seed)
   count = 1 + rng.below(3)
