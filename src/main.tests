@@ -8,97 +8,31 @@ import system
 import tasks
 import server/scenarios {
   CommandResult, HostProcess, check_all_or_nothing, check_concurrent, move_clock, power_loss,
-  read_file_bytes, remove_file, read_file, run_command, start_command, wait, write_file,
+  read_file, read_file_bytes, remove_file, run_command, start_command, wait, write_file,
 }
+import ./tests/support/answers {
+  Answer, booking_notice, cleared, exclusion, refused, removed, still_aside, told_to_join,
+}
+import ./tests/support/barriers {
+  init_run, repeat_planted_init, with_aside_after, with_barrier, with_closable_round,
+  with_pair_aside,
+}
+import ./tests/support/commands {
+  are_waiting, arrival, book, close_by_clock_jump, close_with_waiters, expect_ends, leave,
+  start_waiters, third_pair,
+}
+import ./tests/support/files { clear_out, files_in, names_below, numbers_from }
+import ./tests/support/freezing { freeze_at_each_step, run_past_closer }
 import ./tests/support/planted {
   one_absence, plant_bookings, plant_restart, plant_results, plant_start, plant_verdict,
   planted_number, record, verdict_header,
 }
+import ./tests/support/weighted {
+  expect_one_story, race, weighted_arrival, weights, with_overdue_round,
+}
 
-const init_run = "init run first --pairs 3 --quorum 2 --deadline 10m"
-
-fn with_machine(scene: fn()) {
+pub fn with_machine(scene: fn()) {
   scenarios.run(main, autostart: false, files: [("first", "280 0.5"), ("other", "1 2")], scene)
-}
-
-// Gives the scene a barrier in the folder `run`, for three pairs of which two are enough.
-fn with_barrier(scene: fn()) {
-  with_machine(() => {
-    expect run_command(init_run) == CommandResult {}
-    scene()
-  })
-}
-
-fn refused(message: Str) -> CommandResult {
-  CommandResult { exit_code: 1, stderr: "meet: {message}\n" }
-}
-
-// Writes a member's numbers to a file, and returns the command that leaves them.
-fn arrival(member: Str, round: Int, result: Str) -> Text {
-  write_file("result{member}", result)
-  "arrive run {member} {round} result{member} --out state{member}"
-}
-
-// Starts a waiter for each of these names, all with the same numbers.
-fn start_waiters(names: Str, round: Int, result: Str = "1 2") -> List<HostProcess> {
-  names.words().map(name => start_command(arrival(name, round, result)))
-}
-
-fn are_waiting(waiters: [HostProcess]) -> Bool { waiters.all(waiter => waiter.exit_code() is none) }
-
-fn expect_ends(waiters: [HostProcess], exit_code: Int, stdout: Str) {
-  for waiter in waiters {
-    expect waiter.wait_for_exit(1s) == exit_code
-    expect waiter.stdout() == stdout
-  }
-}
-
-// Unless a test says otherwise, every member's numbers for round N are "N 0".
-fn usual_result(round: Int) -> Text { "{round} 0" }
-
-// Leaves these members' results in a round that stays open, with nobody waiting.
-fn leave(names: Str, round: Int, result: Str? = none) {
-  for name in names.words() {
-    command = arrival(name, round, result else usual_result(round))
-    expect run_command("{command} --timeout 0s").exit_code == 4
-  }
-}
-
-// Has pairs 1 and 2 wait in a round, and expects it to have closed without pair 3 `after` that
-// long.
-fn close_with_waiters(round: Int, after: Duration, result: Str? = none) {
-  waiters = start_waiters("1+ 1- 2+ 2-", round, result else usual_result(round))
-  wait(after)
-  expect_ends(waiters, 0, "kept {round}\nmembers 1+ 1- 2+ 2-\nnext {round + 1}\n")
-}
-
-// Has pairs 1 and 2 close a round by setting the clock to its deadline. No time goes by, which
-// suits a test with a frozen command, since the simulation fails a listing that's frozen for 30
-// seconds. The round has to stay open until then, unless `may_close_sooner`.
-fn close_by_clock_jump(round: Int, may_close_sooner: Bool = false) {
-  for name in "1+ 1- 2+ 2-".words() {
-    ran = run_command(arrival(name, round, usual_result(round)) + " --timeout 0s")
-    expect ran.exit_code == 4 or (may_close_sooner and ran.exit_code == 0)
-  }
-
-  move_clock(10m)
-  ran = run_command("join run 1+ --out state1+ --timeout 0s")
-  expect ran.exit_code == 0 and ran.stdout.starts_with("kept {round}\n")
-}
-
-// Runs the test once for each of a command's file operations, with the command frozen just before
-// that one while `meanwhile` runs. `meanwhile` is given the command's process, for `sim.kill`.
-// Returns how the command ended and what `meanwhile` returned, which is none in the runs where the
-// command had no step left to freeze at. It has to take fewer than `step_limit` steps.
-fn freeze_at_each_step<T>(
-  command: Str,
-  step_limit: Int,
-  meanwhile: concurrent fn(Int) -> T,
-) -> (CommandResult, T?) {
-  step = each(1..=step_limit)
-  (ran, seen) = sim.pause_at_file_operation(step, 1h, () => run_command(command), meanwhile)
-  if step == step_limit { expect seen is none }  // So no step was left out.
-  (ran, seen)
 }
 
 test "a member starts round 1 from the starting state" with scenarios {
@@ -125,13 +59,6 @@ test "an output can't be a link to a verdict that's yet to come" with scenarios 
       == refused("--out can't be inside the barrier's folder")
     expect run_command("show run 1") == refused("round 1 hasn't closed")
   })
-}
-
-// Every file below a folder, with its contents.
-fn files_in(folder: Path) -> List<(Text, List<u8>)> {
-  top = io.Folder.open_to_read(folder)
-  files = top.walk("", _ => true).filter(entry => entry.stat.kind is :file)
-  files.map(entry => (entry.name, top.read(entry.name)))
 }
 
 test "an output is judged by where it leads, however it's named" with scenarios {
@@ -197,10 +124,6 @@ test "init leaves alone a folder that has someone else's start" with scenarios {
     expect io.list_names("mine") == ["start"]
     expect run_command("join run 1+ --out mine/closed --timeout 0s").exit_code == 0
   })
-}
-
-fn names_below(folder: Path) -> List<Text> {
-  io.Folder.open_to_read(folder).walk("", _ => true).map(entry => entry.name)
 }
 
 test "whatever a folder holds, an init that refuses it leaves it as it was" with scenarios {
@@ -481,15 +404,6 @@ test "a member that gives up waiting still counts" with scenarios {
   })
 }
 
-// Runs a command that doesn't wait. If it gives up, it's repeated once a frozen closer's turn is
-// over.
-fn run_past_closer(command: Str) -> CommandResult {
-  ran = run_command("{command} --timeout 0s")
-  if ran.exit_code != 4 { return ran }
-  wait(5s)
-  run_command("{command} --timeout 0s")
-}
-
 test "a member that doesn't wait at all still gets past a frozen closer" with scenarios {
   with_barrier(() => {
     leave_and_die("1+ 1- 2+ 2-", "1 1")
@@ -624,33 +538,6 @@ test "show prints any closed round" with scenarios {
   })
 }
 
-// Each member has its own power of two, so that a sum says exactly whose numbers are in it. The
-// factor makes every average a whole number.
-const weights: Map<Text, Int> =
-  Map.of_pairs([("1+", 12), ("1-", 24), ("2+", 48), ("2-", 96), ("3+", 192), ("3-", 384)])
-
-fn weighted_arrival(name: Str) -> Text { arrival(name, 1, "{weights[name]} 1") }
-
-// Checks round 1's verdict against the spec, and that these runs were told just that, if anything.
-fn expect_one_story(runs: [(Str, CommandResult)]) {
-  shown = run_command("show run 1")
-  (listed, average) = shown.stdout.cut('\n')
-  names = listed.words().list()[1..]
-  expect listed is "members 1+ 1- 2+ 2-" | "members 1+ 1- 2+ 2- 3+ 3-"
-  expect average == "{names.sum(name => weights[name]) / names.size}\n1\n"
-  for (name, ran) in runs {
-    is_kept = names.has(name)
-    if ran.stdout != "" or ran.exit_code is 0 | 3 {
-      expect ran.stdout == "{if is_kept { "kept" } else { "excluded" }} 1\n{listed}\nnext 2\n"
-    }
-
-    if ran.exit_code is 0 | 3 {
-      expect (ran.exit_code == 0) == is_kept
-      expect read_file("state{name}") == average
-    }
-  }
-}
-
 test "a state of several blocks is averaged from the kept members, position by position"
     with scenarios {
   with_machine(() => {
@@ -666,28 +553,6 @@ test "a state of several blocks is averaged from the kept members, position by p
     expect run_command("join run 3+ --out state").exit_code == 0
     expect read_file("state") == numbers_from((12 + 24 + 192 + 384) / 4, size)
   })
-}
-
-fn numbers_from(first: Int, size: Size) -> Text {
-  List.filled_by(size, i => "{first + i}\n").join("")
-}
-
-// Brings round 1 to its deadline, with just 3- missing.
-fn with_overdue_round(scene: fn()) {
-  with_barrier(() => {
-    for name in "1+ 1- 2+ 2- 3+".words() {
-      expect run_command(weighted_arrival(name) + " --timeout 0s").exit_code == 4
-    }
-
-    wait(10m)
-    scene()
-  })
-}
-
-fn race(names: [Str]) -> List<(Str, CommandResult)> {
-  commands = names.map(name => weighted_arrival(name))
-  results = tasks.map(commands, command => run_command(command))
-  List.filled_by(names.size, i => (names[i], results[i]))
 }
 
 test "closers who race a late result all tell one story" with scenarios {
@@ -826,10 +691,6 @@ fn expect_outlasts_removal(command: Str, exit_code: Int, reports: [Text]) {
   })
 }
 
-fn exclusion(round: Int, next: Int) -> Text {
-  "excluded {round}\nmembers 1+ 1- 2+ 2-\nnext {next}\n"
-}
-
 test "a round's folder can be removed while a straggler is coming back into it" with scenarios {
   set_time_limit(120s)
   expect_outlasts_removal("arrive run 3+ 2 late", 3, [exclusion(2, 3)])
@@ -845,13 +706,6 @@ test "a round's folder can be removed while a straggler is joining it" with scen
   set_time_limit(120s)
   expect_outlasts_removal("join run 3-", 0, [exclusion(1, 2), exclusion(2, 3)])
 }
-
-fn removed(round: Int) -> CommandResult {
-  refused("round {round} has closed and its verdict has been removed, so a member has to join")
-}
-
-// How `arrive` is refused for that.
-fn told_to_join(round: Int) -> CommandResult { CommandResult { ..removed(round), exit_code: 5 } }
 
 test "a round whose verdict was removed doesn't close again" with scenarios {
   with_barrier(() => {
@@ -1277,19 +1131,6 @@ test "a verdict that anyone has seen outlasts a power cut, even if its closer ne
   })
 }
 
-// Like `with_barrier`, but a pair is aside once this many rounds in a row have left it out.
-fn with_aside_after(count: Int, scene: fn()) {
-  with_machine(() => {
-    expect run_command("{init_run} --aside-after {count}") == CommandResult {}
-    scene()
-  })
-}
-
-// What `status` says of 3+ and 3-.
-fn third_pair() -> Text {
-  run_command("status run").stdout.lines().last_items(2).map(line => line.cut(' ').0).join(" ")
-}
-
 test "--aside-after is a whole number from 1, and part of the plan" with scenarios {
   with_aside_after(2, () => {
     expect run_command("{init_run} --aside-after 2") == CommandResult {}
@@ -1313,14 +1154,6 @@ test "a pair is aside once enough rounds have left it out, though they're cleare
       if round == 3 { expect third_pair() == "aside aside" }
     },
   )
-}
-
-// Round 2 is open, and pair 3 is aside.
-fn with_pair_aside(scene: fn()) {
-  with_aside_after(1, () => {
-    close_by_clock_jump(1)
-    scene()
-  })
 }
 
 test "rounds don't wait for a pair that's aside" with scenarios {
@@ -1409,24 +1242,6 @@ test "a recall names the round that waits for the pair, whenever others close an
       expect ran == CommandResult { stdout: "next 2\n" } and third_pair() == "aside aside"
     }
   })
-}
-
-fn clear_out(round: Int) {
-  io.remove("run/closed/{round}")
-  io.remove_tree("run/rounds/{round}")
-}
-
-const booking_notice = "meet: pair 3 is aside, so this member is booked to be called back\n"
-
-const still_aside = CommandResult {
-  exit_code: 4,
-  stderr: booking_notice + "meet: pair 3 is still aside, and this member stays booked\n",
-}
-
-fn book(names: Str) {
-  for name in names.words() {
-    expect run_command("join run {name} --out state{name} --timeout 0s") == still_aside
-  }
 }
 
 test "members that are aside wait, and come back when the others start a cycle" with scenarios {
@@ -1626,14 +1441,6 @@ test "a verdict with an absence that can't be true is reported" with scenarios {
   })
 }
 
-// Round 2 has all of its results, and nobody is waiting in it.
-fn with_closable_round(scene: fn()) {
-  with_pair_aside(() => {
-    plant_results("1+ 1- 2+ 2-", 2)
-    scene()
-  })
-}
-
 test "a pair that's booked at any step of a closing is called back within two" with scenarios {
   set_time_limit(120s)
   with_closable_round(() => {
@@ -1748,10 +1555,6 @@ test "a member that's booking keeps to one barrier, and so does recall" with sce
   })
 }
 
-fn cleared(rounds: [Int]) -> CommandResult {
-  CommandResult { stdout: rounds.map(round => "cleared {round}\n").join("") }
-}
-
 // Rounds 9 to 12 have closed without pair 2, which is aside, and round 13 has one result.
 fn with_saved_rounds(scene: fn()) {
   with_machine(() => {
@@ -1783,11 +1586,6 @@ test "clear removes the rounds up to one, and passes over what's gone" with scen
     expect run_command("status run") == CommandResult { stdout: saved_status }
     expect io.list_names("run/closed") == ["12"] and io.list_names("run/rounds") == ["12", "13"]
   })
-}
-
-// Repeats the `init` that made a planted start, of two pairs and one number.
-fn repeat_planted_init() -> CommandResult {
-  run_command("init run - --pairs 2 --quorum 1 --deadline 0s", input: "{planted_number}\n")
 }
 
 test "a member whose round was cleared can tell that from other refusals, and join" with scenarios {
@@ -2136,9 +1934,6 @@ type Model {
   booked: Set<Text> = Set(),
   called_back: Set<Int> = Set(),  // To the open round.
 }
-
-// An exit code, what's printed and the state that's handed out.
-data Answer { exit_code: Int, stdout: Text = "", state: Text? = none }
 
 // These differ for every member and round, so that a stale or a missing result would show.
 fn model_number(name: Str, round: Int) -> Int { weights[name] * (64 + round) }
