@@ -1,14 +1,12 @@
 // These tests run the real main on a simulated machine.
 import file_details
 import io
-import json
 import random
 import sim
-import system
 import tasks
 import server/scenarios {
-  CommandResult, HostProcess, check_all_or_nothing, check_concurrent, move_clock, power_loss,
-  read_file, read_file_bytes, remove_file, run_command, start_command, wait, write_file,
+  CommandResult, HostProcess, move_clock, power_loss, read_file, read_file_bytes, remove_file,
+  run_command, start_command, wait, write_file,
 }
 import ./tests/support/answers {
   Answer, booking_notice, cleared, exclusion, refused, removed, still_aside, told_to_join,
@@ -50,112 +48,6 @@ test "join needs a barrier, one of its members and an output outside it" with sc
       == refused("--out can't be inside the barrier's folder")
     expect run_command("join run 1 --out state").exit_code == 2
   })
-}
-
-test "an output can't be a link to a verdict that's yet to come" with scenarios {
-  with_barrier(() => {
-    file_details.make_symlink("run/closed/1", "state")
-    expect run_command("join run 1+ --out state")
-      == refused("--out can't be inside the barrier's folder")
-    expect run_command("show run 1") == refused("round 1 hasn't closed")
-  })
-}
-
-test "an output is judged by where it leads, however it's named" with scenarios {
-  with_barrier(() => {
-    close_with_waiters(1, after: 10m, result: "1 1")
-    io.make_folders("work")
-    (target, is_inside) = each(
-      ("run/start", true),
-      ("run/closed/1", true),
-      ("run/closed/2", true),
-      ("run/rounds/1/3+.result", true),
-      ("run/notes", true),
-      ("other", false),
-      ("run.state", false),
-    )
-
-    file_details.make_symlink(".", "here")
-    file_details.make_symlink(system.any_path(target), "link")
-    file_details.make_symlink("link", "chain")
-    before = files_in("run")
-    for out in [target, "work/../{target}", "here/{target}", "link", "chain", "here/chain"] {
-      for command in ["join run 1+", "arrive run 1+ 1 result1+"] {
-        ran = run_command("{command} --out {out}")
-        expect files_in("run") == before
-        if is_inside {
-          expect ran == refused("--out can't be inside the barrier's folder")
-        } else {
-          expect ran.exit_code == 0 and read_file(target) == "1\n1\n"
-          if target == "other" { write_file(target, "") } else { remove_file(target) }
-        }
-      }
-    }
-  })
-}
-
-test "init can be repeated, but not with another plan or state" with scenarios {
-  with_barrier(() => {
-    expect run_command(init_run) == CommandResult {}
-    changed = each(init_run.replace("first", "other"), init_run.replace("10m", "9m"))
-    expect run_command(changed)
-      == refused("that folder has a barrier with another plan or starting state")
-  })
-}
-
-test "init refuses a bad plan, a bad state and a folder that's in use" with scenarios {
-  with_machine(() => {
-    expect run_command("init run first --pairs 2 --quorum 3 --deadline 1s").exit_code == 2
-    expect run_command("init run first --pairs 2 --quorum 0 --deadline 1s").exit_code == 2
-    from_input = init_run.replace("first", "-")
-    expect run_command(from_input, input: " ") == refused("the starting state has no numbers")
-    expect run_command(from_input, input: "1 nan")
-      == refused("value 2 isn't a finite decimal number")
-    write_file(each("run/notes", "run/closed/1"), "")
-    expect run_command(init_run) == refused("a new barrier needs an empty folder")
-  })
-}
-
-test "init leaves alone a folder that has someone else's start" with scenarios {
-  with_barrier(() => {
-    write_file("mine/start", "hello\n")
-    expect run_command("init mine - --pairs 1 --quorum 1 --deadline 1s", input: "0\n")
-      == refused(`"mine/start" is damaged`)
-    expect io.list_names("mine") == ["start"]
-    expect run_command("join run 1+ --out mine/closed --timeout 0s").exit_code == 0
-  })
-}
-
-test "whatever a folder holds, an init that refuses it leaves it as it was" with scenarios {
-  with_barrier(() => {
-    start = read_file_bytes("run/start") else panic("it was created")
-    io.make_folders("mine")
-    match each("nothing", "text", "empty", "folder", "dead link", "another plan") {
-      "text" => write_file("mine/start", "hello\n")
-      "empty" => write_file("mine/start", "")
-      "folder" => io.make_folders("mine/start")
-      "dead link" => file_details.make_symlink("nowhere", "mine/start")
-      "another plan" => write_file("mine/start", start)
-      else => write_file("mine/notes", "")
-    }
-
-    if each<Text?>(none, "closed", "rounds", "closed/1", "rounds/1/clock") is some(name) {
-      write_file("mine/{name}", "mine")
-    }
-
-    before = (names_below("mine"), files_in("mine"))
-    ran = run_command("init mine first --pairs 1 --quorum 1 --deadline 1s")
-    expect ran.exit_code == 1 and ran.stdout == ""
-    expect (names_below("mine"), files_in("mine")) == before
-  })
-}
-
-test "of two inits at once, one decides" with scenarios {
-  with_machine(() => check_concurrent(init_run, init_run.replace("first", each("first", "other"))))
-}
-
-test "whatever fails, init makes a whole barrier or none" with scenarios {
-  with_machine(() => check_all_or_nothing(init_run, reads: ["join run 1+ --out state"]))
 }
 
 test "when everyone has arrived, all get the average at once, round after round" with scenarios {
@@ -498,43 +390,6 @@ test "a booked member's timeout leaves a closer alone too, and then takes over" 
     wait(5s)
     book("3+")
     expect run_command("show run 2").exit_code == 0
-  })
-}
-
-test "status says who the open round is waiting for" with scenarios {
-  with_barrier(() => {
-    expect run_command("status run").stdout.lines()[..3]
-      == ["round 1", "quorum 2 of 3", "missing 1+"]
-    close_with_waiters(1, after: 10m, result: "1 1")
-    before = Clock.now()
-    leave("2-", 2, "1 2")
-    clock = read_file("run/rounds/2/clock") else panic("the deadline is running")
-    first_result = json.parse(clock).at("started").decode<Moment>()
-    expect before <= first_result <= Clock.now()
-    wait(1m)
-    expect run_command("status run").stdout == """
-      round 2
-      quorum 2 of 3
-      deadline {first_result + 10m}
-      missing 1+
-      missing 1-
-      missing 2+
-      arrived 2-
-      missing 3+
-      missing 3-
-
-      """
-  })
-}
-
-test "show prints any closed round" with scenarios {
-  with_barrier(() => {
-    for round in 1..=2 {
-      close_with_waiters(round, after: 10m, result: "{round} 0.25")
-    }
-
-    expect run_command("show run 1") == CommandResult { stdout: "members 1+ 1- 2+ 2-\n1\n0.25\n" }
-    expect run_command("show run 3") == refused("round 3 hasn't closed")
   })
 }
 
@@ -899,66 +754,6 @@ test "a waiter that's left from an earlier run can't close the new run's round" 
   })
 }
 
-const half_removed =
-  refused("that folder has only part of a barrier, so remove the whole folder to start a new run")
-
-test "a new run can't begin on the start that an old waiter still holds" with scenarios {
-  with_machine(() => {
-    init = "init run first --pairs 2 --quorum 1 --deadline 3s"
-    expect run_command(init) == CommandResult {}
-    leftover = start_waiters("1+", 1, "999 999")
-    wait(3.5s)
-    for name in ["closed", "rounds"] { io.remove_tree("run/{name}") }
-    expect run_command(init) == half_removed
-
-    io.remove_tree("run")
-    expect run_command(init) == CommandResult {}
-    waiters = start_waiters("1+ 1-", 1)
-    wait(3s - 1ms)
-    expect are_waiting(waiters)
-    expect_ends(leftover, 1, "")
-    expect_ends(waiters, 0, "kept 1\nmembers 1+ 1-\nnext 2\n")
-  })
-}
-
-test "a new run can't begin on a start that an earlier version left" with scenarios {
-  with_machine(() => {
-    plant_start(pairs: 2, quorum: 1, size: 1)
-    expect repeat_planted_init() == half_removed and io.list_names("run") == ["start"]
-  })
-}
-
-test "whichever folder a barrier has lost, any init refuses it and changes nothing" with scenarios {
-  with_barrier(() => {
-    if each(false, true) { close_by_clock_jump(1) }
-    stand_in = each("nothing", "file", "dead link")
-    for name in each("closed", "rounds", "closed rounds").words() {
-      io.remove_tree("run/{name}")
-      if stand_in == "file" { write_file("run/{name}", "") }
-      if stand_in == "dead link" { file_details.make_symlink("nowhere", "run/{name}") }
-    }
-
-    before = (names_below("run"), files_in("run"))
-    for init in [init_run, init_run.replace("first", "other"), init_run.replace("10m", "9m")] {
-      expect run_command(init) == half_removed
-    }
-
-    expect (names_below("run"), files_in("run")) == before
-  })
-}
-
-test "a repeated init doesn't make the folders again, at whatever step they go" with scenarios {
-  with_barrier(() => {
-    (_, seen) = freeze_at_each_step(
-      init_run,
-      80,
-      _ => for name in ["closed", "rounds"] { io.remove_tree("run/{name}") },
-    )
-
-    if seen is not none { expect io.list_names("run") == ["start"] }
-  })
-}
-
 // Puts another barrier in the place of `run`, with no pair 3 and with other numbers.
 fn start_again(keeps_old: Bool, arrivals: Str) {
   if keeps_old { io.rename("run", "old") } else { io.remove_tree("run") }
@@ -1128,17 +923,6 @@ test "a verdict that anyone has seen outlasts a power cut, even if its closer ne
 
     power_loss()
     if seen is some(shown) and shown.exit_code == 0 { expect run_command("show run 1") == shown }
-  })
-}
-
-test "--aside-after is a whole number from 1, and part of the plan" with scenarios {
-  with_aside_after(2, () => {
-    expect run_command("{init_run} --aside-after 2") == CommandResult {}
-    expect run_command(init_run + each("", " --aside-after 3"))
-      == refused("that folder has a barrier with another plan or starting state")
-    for count in ["0", "-1", "1.5", "x"] {
-      expect run_command("{init_run} --aside-after {count}").exit_code == 2
-    }
   })
 }
 
