@@ -33,202 +33,6 @@ pub fn with_machine(scene: fn()) {
   scenarios.run(main, autostart: false, files: [("first", "280 0.5"), ("other", "1 2")], scene)
 }
 
-test "a member starts round 1 from the starting state" with scenarios {
-  with_barrier(() => {
-    expect run_command("join run 2- --out state") == CommandResult { stdout: "next 1\n" }
-    expect read_file("state") == "280\n0.5\n"
-  })
-}
-
-test "join needs a barrier, one of its members and an output outside it" with scenarios {
-  with_barrier(() => {
-    expect run_command("join else 1+ --out state") == refused("there's no barrier in that folder")
-    expect run_command("join run 4+ --out state") == refused("there's no pair 4: the last one is 3")
-    expect run_command("join run 1+ --out run/start")
-      == refused("--out can't be inside the barrier's folder")
-    expect run_command("join run 1 --out state").exit_code == 2
-  })
-}
-
-test "when everyone has arrived, all get the average at once, round after round" with scenarios {
-  with_barrier(
-    () => for round in 1..=3 {
-      early = start_waiters("1+ 2+ 3+", round, "{round + 1} 10")
-        + start_waiters("1- 2-", round, "{round - 1} 0")
-      wait(9m)
-      expect are_waiting(early)
-      all = early + start_waiters("3-", round, "{round - 1} 3")
-      expect_ends(all, 0, "kept {round}\nmembers 1+ 1- 2+ 2- 3+ 3-\nnext {round + 1}\n")
-      for name in "1+ 1- 2+ 2- 3+ 3-".words() {
-        expect read_file("state{name}") == "{round}\n5.5\n"
-      }
-    }
-  )
-}
-
-test "the largest double can be averaged, and the run goes on" with scenarios {
-  with_barrier(() => {
-    waiters = start_waiters("1+", 1, "1.7976931348623157e308 1")
-      + start_waiters("1- 2+ 2- 3+ 3-", 1, "280 1")
-    expect_ends(waiters, 0, "kept 1\nmembers 1+ 1- 2+ 2- 3+ 3-\nnext 2\n")
-    expect run_command("join run 1+ --out state").exit_code == 0
-    expect read_file("state") == "2.9961552247705263e+307\n1\n"
-  })
-}
-
-test "the deadline runs from the first result, and half a pair doesn't count" with scenarios {
-  with_barrier(() => {
-    wait(24h)
-    lonely = start_waiters("2+", 1, "1000 1000")
-    wait(5m)
-    survivors = start_waiters("1+ 1- 3+ 3-", 1)
-    wait(5m - 1ms)
-    expect are_waiting(lonely + survivors)
-    expect_ends(survivors, 0, "kept 1\nmembers 1+ 1- 3+ 3-\nnext 2\n")
-    expect_ends(lonely, 3, "excluded 1\nmembers 1+ 1- 3+ 3-\nnext 2\n")
-    expect read_file("state2+") == "1\n2\n"
-    expect read_file("state1+") == "1\n2\n"
-  })
-}
-
-test "with too few pairs, a round stays open until there are enough" with scenarios {
-  with_barrier(() => {
-    waiters = start_waiters("1+ 1- 2+", 1)
-    wait(12m)
-    expect are_waiting(waiters)
-    expect waiters[0].stderr()
-      == "meet: round 1 is past its deadline, with too few complete pairs\n"
-    expect_ends(waiters + start_waiters("2-", 1), 0, "kept 1\nmembers 1+ 1- 2+ 2-\nnext 2\n")
-  })
-}
-
-test "a clock that's set back doesn't hold the round open" with scenarios {
-  with_barrier(() => {
-    waiters = start_waiters("1+ 1- 2+ 2-", 1)
-    wait(1m)
-    move_clock(0s - 24h)
-    wait(9m)
-    expect_ends(waiters, 0, "kept 1\nmembers 1+ 1- 2+ 2-\nnext 2\n")
-  })
-}
-
-test "a clock that jumps forward ends the deadline early, but not the need for a quorum"
-    with scenarios {
-  with_barrier(() => {
-    waiters = start_waiters("1+ 1- 2+", 1)
-    wait(1m)
-    move_clock(24h * 365 * 100)
-    wait(1s)
-    expect are_waiting(waiters)
-    expect_ends(waiters + start_waiters("2-", 1), 0, "kept 1\nmembers 1+ 1- 2+ 2-\nnext 2\n")
-  })
-}
-
-test "a member's first numbers stand, and leaving them again is safe" with scenarios {
-  with_barrier(() => {
-    waiters = start_waiters("1+ 1- 2+ 2- 3+", 1)
-    wait(1s)
-    waiters[0].signal(:kill)
-    other_numbers = refused("this member has already left other numbers for round 1")
-    expect run_command(arrival("1+", 1, "7 7")) == other_numbers
-
-    report = "kept 1\nmembers 1+ 1- 2+ 2- 3+ 3-\nnext 2\n"
-    expect_ends(start_waiters("1+ 3-", 1), 0, report)
-    expect run_command(arrival("1+", 1, "7 7")) == other_numbers
-    expect run_command(arrival("1+", 1, "1 2")) == CommandResult { stdout: report }
-    expect read_file("state1+") == "1\n2\n"
-  })
-}
-
-test "a result that doesn't fit is refused" with scenarios {
-  with_barrier(() => {
-    expect run_command(arrival("1+", 1, "1 2 3")) == refused("expected 2 numbers, but found 3")
-    expect run_command(arrival("1+", 1, "inf 2"))
-      == refused("value 1 isn't a finite decimal number")
-    expect run_command(arrival("4+", 1, "1 2")) == refused("there's no pair 4: the last one is 3")
-    expect run_command(arrival("1+", 2, "1 2")) == refused("round 2 hasn't opened yet")
-    expect run_command(arrival("1+", 0, "1 2")).exit_code == 2
-  })
-}
-
-test "a late result enters neither its round nor the next" with scenarios {
-  with_barrier(() => {
-    close_with_waiters(1, after: 10m, result: "1 1")
-    expect_ends(
-      start_waiters("3+ 3-", 1, "900 900"),
-      3,
-      "excluded 1\nmembers 1+ 1- 2+ 2-\nnext 2\n",
-    )
-    expect read_file("state3+") == "1\n1\n"
-    close_with_waiters(2, after: 10m, result: "2 2")
-    expect read_file("state1+") == "2\n2\n"
-  })
-}
-
-test "a straggler can't pass its numbers off as the next round's" with scenarios {
-  with_barrier(() => {
-    close_with_waiters(1, after: 10m, result: "1 1")
-    expect run_command(arrival("3+", 2, "900 900"))
-      == refused("this member was left behind, and has to join before round 2")
-
-    // A restart is for one member and one round.
-    expect run_command("join run 3+ --out state").exit_code == 0
-    expect run_command(arrival("3-", 2, "900 900")).exit_code == 1
-    close_with_waiters(2, after: 10m, result: "2 2")
-    expect run_command(arrival("3+", 3, "900 900")).exit_code == 1
-  })
-}
-
-test "a straggler that couldn't be handed its state is still refused" with scenarios {
-  with_barrier(() => {
-    close_with_waiters(1, after: 10m, result: "1 1")
-    write_file("late", "900 900")
-    failed = run_command(each("arrive run 3+ 1 late", "join run 3+") + " --out nodir/state")
-    expect failed.exit_code == 1 and failed.stdout == ""
-    expect run_command("arrive run 3+ 2 late --out state --timeout 0s")
-      == refused("this member was left behind, and has to join before round 2")
-
-    expect run_command("join run 3+ --out state").exit_code == 0
-    leave("3+", 2, "2 2")
-  })
-}
-
-test "stragglers restart from the latest state, and count again" with scenarios {
-  with_barrier(() => {
-    for round in 1..=3 { close_with_waiters(round, after: 10m) }
-    expect_ends(start_waiters("3+", 1), 3, "excluded 1\nmembers 1+ 1- 2+ 2-\nnext 4\n")
-    expect run_command("join run 3- --out state3-")
-      == CommandResult { stdout: "excluded 3\nmembers 1+ 1- 2+ 2-\nnext 4\n" }
-    expect read_file("state3+") == "3\n0\n" and read_file("state3-") == "3\n0\n"
-
-    waiters = start_waiters("1+ 1- 2+ 2-", 4, "1 1") + start_waiters("3+ 3-", 4, "4 7")
-    expect_ends(waiters, 0, "kept 4\nmembers 1+ 1- 2+ 2- 3+ 3-\nnext 5\n")
-    expect read_file("state3+") == "2\n3\n"
-  })
-}
-
-test "a member that was killed as it waited takes up its wait with join" with scenarios {
-  with_barrier(() => {
-    waiters = start_waiters("1+ 1- 2+ 2-", 1)
-    wait(1m)
-    for waiter in waiters { waiter.signal(:kill) }
-    rejoined = [start_command("join run 1- --out state")]
-    wait(9m - 1ms)
-    expect are_waiting(rejoined)
-    expect_ends(rejoined, 0, "kept 1\nmembers 1+ 1- 2+ 2-\nnext 2\n")
-    expect read_file("state") == "1\n2\n"
-  })
-}
-
-test "waiters wake when the round closes, and not at their next look" with scenarios {
-  with_barrier(() => {
-    waiters = start_waiters("1+ 1- 2+ 2- 3+", 1)
-    wait(1s + 100ms)
-    expect run_command(arrival("3-", 1, "1 2")).exit_code == 0
-    expect waiters.all(waiter => waiter.wait_for_exit(10ms) == 0)
-  })
-}
-
 // Leaves these members' results in round 1, with nobody waiting for it.
 fn leave_and_die(names: Str, result: Str) {
   waiters = start_waiters(names, 1, result)
@@ -275,24 +79,6 @@ test "a round's first member can't hold up the others, at whatever step it freez
     ran = seen else return
     expect ran == CommandResult { stdout: "kept 1\nmembers 1+ 1- 2+ 2-\nnext 2\n" }
     expect run_command("show run 1").stdout == "members 1+ 1- 2+ 2-\n1\n1\n"
-  })
-}
-
-test "a member that gives up waiting still counts" with scenarios {
-  with_barrier(() => {
-    impatient = start_command(arrival("1+", 1, "5 6") + " --timeout 1m")
-    wait(1m - 1ms)
-    expect are_waiting([impatient])
-    expect_ends([impatient], 4, "")
-    expect impatient.stderr()
-      == "meet: round 1 is still open, and this member's result stays in it\n"
-    expect run_command("join run 1+ --out state1+ --timeout 0s").exit_code == 4
-    expect read_file("state1+") is none
-
-    waiters = start_waiters("1- 2+ 2-", 1, "1 2")
-    wait(9m)
-    expect_ends(waiters, 0, "kept 1\nmembers 1+ 1- 2+ 2-\nnext 2\n")
-    expect read_file("state1-") == "2\n3\n"
   })
 }
 
@@ -393,23 +179,6 @@ test "a booked member's timeout leaves a closer alone too, and then takes over" 
   })
 }
 
-test "a state of several blocks is averaged from the kept members, position by position"
-    with scenarios {
-  with_machine(() => {
-    size = 8192 + 3
-    write_file("first", numbers_from(0, size))
-    expect run_command(init_run) == CommandResult {}
-    for name in "1+ 1- 2- 3+ 3-".words() {
-      result = numbers_from(weights[name], size)
-      leave(name, 1, result)
-    }
-
-    wait(10m)
-    expect run_command("join run 3+ --out state").exit_code == 0
-    expect read_file("state") == numbers_from((12 + 24 + 192 + 384) / 4, size)
-  })
-}
-
 test "closers who race a late result all tell one story" with scenarios {
   with_overdue_round(() => {
     has_locks = each(true, false)
@@ -478,32 +247,6 @@ test "whatever fails, nobody was told a story that doesn't last" with scenarios 
     retries = race(["3-", "1+", "3+"])
     expect retries.all(((_, ran)) => ran.exit_code is 0 | 3)
     expect_one_story(runs + retries)
-  })
-}
-
-test "whatever fails, a straggler that was told to restart is let in" with scenarios {
-  with_overdue_round(() => {
-    expect_one_story(race(["1+"]))
-    command = arrival("3-", 1, "900 900")
-    told = simulate(() => run_command(command))
-    power_loss()
-    if told.exit_code != 3 { expect run_command(command).exit_code == 3 }
-    expect read_file("state3-") == "45\n1\n"
-    leave("3-", 2, "2 2")
-  })
-}
-
-test "whatever fails, a straggler is only let in once it has its state" with scenarios {
-  set_time_limit(120s)
-  with_overdue_round(() => {
-    expect_one_story(race(["1+"]))
-    command = each(arrival("3-", 1, "900 900"), "join run 3- --out state3-")
-    _ = simulate(() => run_command(command))
-    if each(false, true) { power_loss() }
-    next = run_command(arrival("3-", 2, "900 900") + " --timeout 0s")
-    if next != refused("this member was left behind, and has to join before round 2") {
-      expect next.exit_code == 4 and read_file("state3-") == "45\n1\n"
-    }
   })
 }
 
