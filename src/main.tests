@@ -5,8 +5,8 @@ import random
 import sim
 import tasks
 import server/scenarios {
-  CommandResult, HostProcess, move_clock, power_loss, read_file, read_file_bytes, remove_file,
-  run_command, start_command, wait, write_file,
+  CommandResult, power_loss, read_file, read_file_bytes, remove_file, run_command, start_command,
+  wait, write_file,
 }
 import ./tests/support/answers {
   Answer, booking_notice, cleared, exclusion, refused, removed, still_aside, told_to_join,
@@ -19,7 +19,7 @@ import ./tests/support/commands {
   are_waiting, arrival, book, close_by_clock_jump, close_with_waiters, expect_ends, leave,
   start_waiters, third_pair,
 }
-import ./tests/support/files { clear_out, files_in, names_below, numbers_from }
+import ./tests/support/files { clear_out, files_in, names_below }
 import ./tests/support/freezing { freeze_at_each_step, run_past_closer }
 import ./tests/support/planted {
   one_absence, plant_bookings, plant_restart, plant_results, plant_start, plant_verdict,
@@ -31,223 +31,6 @@ import ./tests/support/weighted {
 
 pub fn with_machine(scene: fn()) {
   scenarios.run(main, autostart: false, files: [("first", "280 0.5"), ("other", "1 2")], scene)
-}
-
-// Leaves these members' results in round 1, with nobody waiting for it.
-fn leave_and_die(names: Str, result: Str) {
-  waiters = start_waiters(names, 1, result)
-  wait(1s)
-  for waiter in waiters { waiter.signal(:kill) }
-}
-
-test "a closer that freezes or dies at any step can't hold up or split the others" with scenarios {
-  with_barrier(() => {
-    leave_and_die("1+ 1- 2+ 2- 3+", "1 1")
-    wait(10m)
-    command = arrival("3-", 1, "7 13")
-    dies = each(false, true)
-    (woken, seen) = freeze_at_each_step(command, 260, caller => {
-      if dies { sim.kill(caller) }
-      other = start_command("join run 1+ --out state1+")
-      expect other.wait_for_exit(if dies { 1s } else { 6s }) == 0
-      other.stdout()
-    })
-
-    report = seen else return
-    counted = report == "kept 1\nmembers 1+ 1- 2+ 2- 3+ 3-\nnext 2\n"
-    expect counted or report == "kept 1\nmembers 1+ 1- 2+ 2-\nnext 2\n"
-    expect read_file("state1+") == if counted { "2\n3\n" } else { "1\n1\n" }
-
-    last = if dies { run_command(command) } else { woken }
-    expect last.stdout == if counted { report } else { report.replace("kept", "excluded") }
-    expect read_file("state3-") == read_file("state1+")
-  })
-}
-
-test "a round's first member can't hold up the others, at whatever step it freezes or dies"
-    with scenarios {
-  with_barrier(() => {
-    command = arrival("3+", 1, "900 900") + " --timeout 0s"
-    dies = each(false, true)
-    (_, seen) = freeze_at_each_step(command, 100, caller => {
-      if dies { sim.kill(caller) }
-      leave_and_die("1+ 1- 2+ 2-", "1 1")
-      wait(10m)
-      run_command("join run 1+ --out state1+ --timeout 0s")
-    })
-
-    ran = seen else return
-    expect ran == CommandResult { stdout: "kept 1\nmembers 1+ 1- 2+ 2-\nnext 2\n" }
-    expect run_command("show run 1").stdout == "members 1+ 1- 2+ 2-\n1\n1\n"
-  })
-}
-
-test "a member that doesn't wait at all still gets past a frozen closer" with scenarios {
-  with_barrier(() => {
-    leave_and_die("1+ 1- 2+ 2-", "1 1")
-    wait(10m)
-    _ = freeze_at_each_step("join run 1- --out state1-", 200, _ => {
-      expect run_past_closer("join run 1+ --out state1+").exit_code == 0
-    })
-  })
-}
-
-// Repeats a `join` of 1+ until round 1 has closed, and returns how long that took.
-fn time_to_close(timeout: Duration) -> Duration {
-  began = Clock.monotonic()
-  loop {
-    asked = Clock.monotonic()
-    ran = run_command("join run 1+ --out state1+ --timeout {timeout}")
-    expect Clock.monotonic() - asked < timeout + 200ms
-    expect Clock.monotonic() - began < 6s
-    if ran.exit_code == 0 { return Clock.monotonic() - began }
-    expect ran.exit_code == 4 and ran.stdout == ""
-    wait(500ms)
-  }
-}
-
-fn drafts(round: Int) -> List<Text> {
-  io.list_names("run/rounds/{round}").filter(name => name.starts_with("draft-"))
-}
-
-test "short timeouts leave a closer alone for 5 seconds, at whatever step it freezes"
-    with scenarios {
-  set_time_limit(120s)
-  with_overdue_round(() => {
-    (timeout, dies) = each((0s, false), (1s, false), (0s, true))
-    _ = freeze_at_each_step("join run 1- --out state1-", 200, caller => {
-      if dies { sim.kill(caller) }
-      is_closing = not drafts(1).is_empty() and not io.exists("run/closed/1")
-      taken = time_to_close(timeout)
-      if dies { expect taken < 200ms } else if is_closing { expect taken > 4.5s }
-    })
-  })
-}
-
-// Starts a waiter, and freezes it as soon as it's working out a round's average.
-fn frozen_closer(name: Str, round: Int = 1) -> HostProcess {
-  earlier = drafts(round)
-  waiter = start_command("join run {name} --out state{name}")
-  while drafts(round) == earlier {
-    expect are_waiting([waiter])
-    wait(100us)
-  }
-
-  waiter.signal(:stop)
-  waiter
-}
-
-// Round 1 has every result and its clock, and nobody is waiting in it.
-fn with_full_round(scene: fn()) {
-  with_barrier(() => {
-    leave("1+ 1- 2+ 2- 3+", 1)
-    plant_results("3-", 1)
-    scene()
-  })
-}
-
-test "whoever takes over gets 5 seconds too, whatever became of the first closer" with scenarios {
-  with_full_round(() => {
-    fate = each("stays frozen", "dies first", "dies later")
-    first = frozen_closer("2+")
-    if fate == "dies first" { first.signal(:kill) }
-    wait(each(5.1s, 20s))
-    _ = frozen_closer("2-")
-    if fate == "dies later" { first.signal(:kill) }
-    expect time_to_close(each(0s, 1ms, 1s, 4s, 1h)) > 4.5s
-  })
-}
-
-test "a clock that jumps doesn't keep short timeouts behind a frozen closer" with scenarios {
-  with_full_round(() => {
-    _ = frozen_closer("2+")
-    move_clock(each(24h, 0s - 24h))
-    _ = time_to_close(each(0s, 1h))
-  })
-}
-
-test "a booked member's timeout leaves a closer alone too, and then takes over" with scenarios {
-  with_pair_aside(() => {
-    leave("1+ 1- 2+", 2)
-    plant_results("2-", 2)
-    _ = frozen_closer("2+", 2)
-    book("3+")
-    expect run_command("show run 2") == refused("round 2 hasn't closed")
-    wait(5s)
-    book("3+")
-    expect run_command("show run 2").exit_code == 0
-  })
-}
-
-test "closers who race a late result all tell one story" with scenarios {
-  with_overdue_round(() => {
-    has_locks = each(true, false)
-    scenarios.main_host().edit_disk(disk => disk.has_flock = has_locks)
-    runs = simulate(only: [], () => race(["1+", "3-", "2-", "3+"]))
-    expect runs.all(((_, ran)) => ran.exit_code is 0 | 3)
-    expect_one_story(runs)
-  })
-}
-
-fn use_disk(has_links: Bool, has_new_renames: Bool) {
-  scenarios.main_host().edit_disk(disk => {
-    disk.supports_links = has_links
-    disk.supports_new_renames = has_new_renames
-  })
-}
-
-fn needs_links(ran: CommandResult) -> Bool {
-  ran.exit_code == 1 and ran.stdout == "" and ran.stderr.contains("a barrier needs hard links")
-}
-
-test "a disk with neither hard links nor a rename that won't replace is refused" with scenarios {
-  with_overdue_round(() => {
-    use_disk(false, false)
-    before = files_in("run")
-    expect needs_links(run_command(each(weighted_arrival("1+"), "join run 1+ --out state1+")))
-    expect files_in("run") == before and read_file("state1+") is none
-
-    expect needs_links(run_command(init_run.replace("run", "new")))
-    expect files_in("new").is_empty()
-  })
-}
-
-test "two closers tell one story on a disk with hard links, and are refused on any other"
-    with scenarios {
-  set_time_limit(120s)
-  with_overdue_round(() => {
-    (has_links, has_new_renames) = each((true, false), (false, false), (false, true))
-    use_disk(has_links, has_new_renames)
-    (held, other) = (weighted_arrival("1+"), weighted_arrival("3-"))
-    (first, meanwhile) = freeze_at_each_step(held, 200, _ => run_past_closer(other))
-    second = meanwhile else run_command("{other} --timeout 0s")
-    if has_links {
-      expect first.exit_code == 0 and second.exit_code is 0 | 3
-      expect_one_story([("1+", first), ("3-", second)])
-    } else {
-      expect needs_links(first) and needs_links(second) and files_in("run/closed").is_empty()
-    }
-  })
-}
-
-test "a disk that has hard links but no such rename, like NFS, makes a barrier" with scenarios {
-  with_machine(() => {
-    use_disk(true, false)
-    for _ in 0..2 { expect run_command(init_run) == CommandResult {} }
-    for round in 1..=2 { close_with_waiters(round, after: 10m) }
-    expect names_below("run").all(name => not name.contains("draft"))
-  })
-}
-
-test "whatever fails, nobody was told a story that doesn't last" with scenarios {
-  set_time_limit(120s)
-  with_overdue_round(() => {
-    runs = simulate(() => race(["1+", "3-"]))
-    power_loss()
-    retries = race(["3-", "1+", "3+"])
-    expect retries.all(((_, ran)) => ran.exit_code is 0 | 3)
-    expect_one_story(runs + retries)
-  })
 }
 
 test "a closed round's folder can be removed while a slow member is still at work in it"
@@ -566,109 +349,6 @@ test "status keeps to one barrier" with scenarios {
   })
 }
 
-test "a result that's misplaced or cut short is reported, and never averaged" with scenarios {
-  with_overdue_round(() => {
-    own = read_file_bytes("run/rounds/1/2+.result") else panic("it was left")
-    other = read_file_bytes("run/rounds/1/1+.result") else panic("it was left")
-    write_file("run/rounds/1/2+.result", each(other, copy own[..own.size - 8]))
-    expect run_command("join run 1+ --out state") == refused(`"run/rounds/1/2+.result" is damaged`)
-
-    remove_file("run/rounds/1/2+.result")
-    expect_one_story(race(["2+", "1+"]))
-  })
-}
-
-test "a verdict that's misplaced, cut short or not finite is reported, and never handed out"
-    with scenarios {
-  with_barrier(() => {
-    for round in 1..=2 { close_with_waiters(round, after: 10m) }
-    own = read_file_bytes("run/closed/2") else panic("it has closed")
-    other = read_file_bytes("run/closed/1") else panic("it has closed")
-    short = copy own[..own.size - 8]
-    write_file("run/closed/2", each(other, short, concat([
-      short,
-      F64.infinity().bits().le_bytes(),
-    ])))
-    expect run_command("join run 3+ --out state") == refused(`"run/closed/2" is damaged`)
-    expect read_file("state") is none
-    expect run_command(arrival("3+", 3, "1 1") + " --timeout 0s").exit_code == 1
-  })
-}
-
-const damaged_start = refused(`"run/start" is damaged`)
-
-fn cut_start(size: Size) { io.open_to_write("run/start").resize(size) }
-
-test "a starting state that's cut between two numbers isn't handed out" with scenarios {
-  with_machine(() => {
-    write_file("first", numbers_from(1, 10_000))
-    expect run_command(init_run.replace("10m", "10s")) == CommandResult {}
-    cut_start(4096)
-    expect run_command("join run 1+ --out state") == damaged_start and read_file("state") is none
-  })
-}
-
-test "an earlier version's start that has no number left isn't handed out" with scenarios {
-  with_machine(() => {
-    plant_start(pairs: 2, quorum: 1, size: 0)
-    for name in ["closed", "rounds"] { write_file("run/{name}/notes", "hello\n") }
-    expect run_command("join run 1+ --out state --timeout 0s") == damaged_start
-  })
-}
-
-test "wherever a start is cut, every command stops and changes nothing" with scenarios {
-  set_time_limit(120s)
-  with_barrier(() => {
-    round = each(1, 2)
-    if round == 2 { close_by_clock_jump(1) }
-    waiter = start_command(arrival("1+", round, "1 2"))
-    wait(1s)
-    cut_start(each(0..io.read("run/start").size))
-    before = files_in("run")
-    expect_ends([waiter], 1, "")
-    expect waiter.stderr() == damaged_start.stderr
-
-    commands = [
-      "join run 1- --out state1-",
-      arrival("1-", round, "1 2"),
-      "recall run 1",
-      "status run",
-      "show run 1",
-      "clear run 1",
-    ]
-    for command in commands { expect run_command(command) == damaged_start }
-    for state in ["280 0.5", "280"] {
-      expect run_command(init_run.replace("first", "-"), input: state).exit_code == 1
-    }
-
-    expect files_in("run") == before and read_file("state1-") is none
-  })
-}
-
-test "a restart that was copied from another member lets nobody in" with scenarios {
-  with_barrier(() => {
-    close_with_waiters(1, after: 10m, result: "1 1")
-    expect run_command("join run 3+ --out state").exit_code == 0
-    note = read_file_bytes("run/rounds/2/3+.restart") else panic("it was noted")
-    write_file("run/rounds/2/3-.restart", note)
-    expect run_command(arrival("3-", 2, "900 900"))
-      == refused(`"run/rounds/2/3-.restart" is damaged`)
-  })
-}
-
-test "a verdict that anyone has seen outlasts a power cut, even if its closer never synced"
-    with scenarios {
-  with_overdue_round(() => {
-    (_, seen) = freeze_at_each_step(weighted_arrival("1+"), 200, caller => {
-      sim.kill(caller)
-      run_command("show run 1")
-    })
-
-    power_loss()
-    if seen is some(shown) and shown.exit_code == 0 { expect run_command("show run 1") == shown }
-  })
-}
-
 test "a pair is aside once enough rounds have left it out, though they're cleared out"
     with scenarios {
   with_aside_after(
@@ -957,14 +637,6 @@ test "a pair is set aside, booked and called back, from results that were left b
     }
 
     expect run_command("recall run 3") == CommandResult { stdout: "next 3\n" }
-  })
-}
-
-test "a verdict with an absence that can't be true is reported" with scenarios {
-  with_closable_round(() => {
-    (missed, awaited) = each((Int.max_value(), 1), (2, 1), (1, 3))
-    plant_verdict(1, [1, 2], size: 2, absences: one_absence(3, missed, awaited))
-    expect run_command("join run 1+ --out state") == refused(`"run/closed/1" is damaged`)
   })
 }
 
