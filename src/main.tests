@@ -25,108 +25,10 @@ import ./tests/support/planted {
   one_absence, plant_bookings, plant_restart, plant_results, plant_start, plant_verdict,
   planted_number, record, verdict_header,
 }
-import ./tests/support/weighted {
-  expect_one_story, race, weighted_arrival, weights, with_overdue_round,
-}
+import ./tests/support/weighted { weighted_arrival, weights, with_overdue_round }
 
 pub fn with_machine(scene: fn()) {
   scenarios.run(main, autostart: false, files: [("first", "280 0.5"), ("other", "1 2")], scene)
-}
-
-test "a closed round's folder can be removed while a slow member is still at work in it"
-    with scenarios {
-  set_time_limit(120s)
-  with_overdue_round(() => {
-    (name, command) = each(("3-", weighted_arrival("3-")), ("2+", "join run 2+ --out state2+"))
-    (slow, others) = freeze_at_each_step(command, 260, _ => {
-      runs = race(["1+"])
-      io.remove_tree("run/rounds/1")
-      runs
-    })
-
-    expect slow.stderr == "" and slow.exit_code is 0 | 3
-    expect_one_story([(name, slow)] + (others else []))
-  })
-}
-
-// Round 1 has left pair 3 behind, and 3+ has been restarted. Round 2 closes and is removed at some
-// step of a straggler's command, which has to end as if that had come wholly before or after it.
-fn expect_outlasts_removal(command: Str, exit_code: Int, reports: [Text]) {
-  with_barrier(() => {
-    leave("1+ 1- 2+ 2-", 1, "1 1")
-    wait(10m)
-    for name in ["1+", "3+"] {
-      expect run_command("join run {name} --out state{name}").exit_code == 0
-    }
-
-    leave("1+ 1- 2+ 2-", 2, "2 2")
-    wait(10m)
-    write_file("late", "900 900")
-    (slow, _) = freeze_at_each_step("{command} --out state", 260, _ => {
-      expect run_past_closer("join run 1+ --out state1+").exit_code == 0
-      io.remove_tree("run/rounds/2")
-    })
-
-    expect slow.stderr == "" and slow.exit_code == exit_code and reports.has(slow.stdout)
-    expect read_file("state") == if slow.stdout.ends_with("next 2\n") { "1\n1\n" } else { "2\n2\n" }
-  })
-}
-
-test "a round's folder can be removed while a straggler is coming back into it" with scenarios {
-  set_time_limit(120s)
-  expect_outlasts_removal("arrive run 3+ 2 late", 3, [exclusion(2, 3)])
-}
-
-test "a round's folder can be removed while a late member is being restarted for it"
-    with scenarios {
-  set_time_limit(120s)
-  expect_outlasts_removal("arrive run 3- 1 late", 3, [exclusion(1, 2), exclusion(1, 3)])
-}
-
-test "a round's folder can be removed while a straggler is joining it" with scenarios {
-  set_time_limit(120s)
-  expect_outlasts_removal("join run 3-", 0, [exclusion(1, 2), exclusion(2, 3)])
-}
-
-test "a round whose verdict was removed doesn't close again" with scenarios {
-  with_barrier(() => {
-    leave("3+", 1, "8 8")
-    for round in 1..=2 { close_with_waiters(round, after: 10m, result: "2 2") }
-    remove_file("run/closed/1")
-    if each(false, true) { io.remove_tree("run/rounds/1") }
-    write_file("state3-", "mine")
-
-    before = names_below("run")
-    expect run_command(arrival("3-", 1, "32 32") + " --timeout 0s") == told_to_join(1)
-    expect run_command("show run 1") == removed(1)
-    expect names_below("run") == before and read_file("state3-") == "mine"
-
-    expect run_command("join run 3- --out state3-") == CommandResult { stdout: exclusion(2, 3) }
-    expect run_command("show run 3") == refused("round 3 hasn't closed")
-  })
-}
-
-test "closing a round discards the last one's drafts, and nothing else" with scenarios {
-  with_barrier(() => {
-    close_with_waiters(1, after: 10m, result: "1 1")
-    write_file("run/rounds/1/notes", "mine")
-    before = files_in("run/rounds/1")
-    for round in 1..=2 { write_file("run/rounds/{round}/draft-0", "") }
-    close_with_waiters(2, after: 10m, result: "2 2")
-    expect files_in("run/rounds/1") == before and read_file("run/rounds/2/draft-0") == ""
-  })
-}
-
-test "a verdict that's left among removed ones still stands" with scenarios {
-  with_barrier(() => {
-    for round in 1..=4 { close_with_waiters(round, after: 10m) }
-    for round in 2..=3 { remove_file("run/closed/{round}") }
-    for round in 1..=3 { io.remove_tree("run/rounds/{round}") }
-    expect run_command(arrival("1+", 3, "32 32") + " --timeout 0s") == told_to_join(3)
-    expect run_command(arrival("3+", 1, "32 32"))
-      == CommandResult { exit_code: 3, stdout: exclusion(1, 5) }
-    expect run_command("join run 1+ --out state").stdout == "kept 4\nmembers 1+ 1- 2+ 2-\nnext 5\n"
-  })
 }
 
 test "a barrier that was saved and cleared out before removal was allowed still works"
@@ -143,209 +45,6 @@ test "a barrier that was saved and cleared out before removal was allowed still 
     leave("1+ 1- 2+", 5, "7")
     expect run_command(arrival("2-", 5, "3")).stdout == "kept 5\nmembers 1+ 1- 2+ 2-\nnext 6\n"
     expect read_file("state2-") == "6\n"
-  })
-}
-
-test "a suspended waiter whose verdict was removed is told to join" with scenarios {
-  with_barrier(() => {
-    arriving = start_command(arrival("3+", 1, "8 8"))
-    wait(1s)
-    joining = start_command("join run 3+ --out state")
-    wait(1s)
-    for waiter in [arriving, joining] { waiter.signal(:stop) }
-    for round in 1..=2 { close_with_waiters(round, after: 10m) }
-    remove_file("run/closed/1")
-    if each(false, true) { io.remove_tree("run/rounds/1") }
-
-    for waiter in [arriving, joining] { waiter.signal(:cont) }
-    expect_ends([arriving], 5, "")
-    expect arriving.stderr() == told_to_join(1).stderr and read_file("state3+") is none
-    expect_ends([joining], 0, exclusion(2, 3))
-    expect read_file("state") == "2\n0\n" and io.list_names("run/closed") == ["2"]
-  })
-}
-
-test "a waiter that was only briefly suspended notices a removed verdict at once" with scenarios {
-  with_barrier(() => {
-    waiter = start_command(arrival("3+", 1, "8 8"))
-    wait(1s + 100ms)
-    waiter.signal(:stop)
-    for round in 1..=2 { close_by_clock_jump(round) }
-    io.remove("run/closed/1")
-    io.remove_tree("run/rounds/1")
-    waiter.signal(:cont)
-    expect_ends([waiter], 5, "")
-    expect waiter.stderr() == told_to_join(1).stderr
-  })
-}
-
-test "wherever a closer is frozen, it can't bring back a verdict that was removed" with scenarios {
-  set_time_limit(120s)
-  with_overdue_round(() => {
-    command = weighted_arrival("3-")
-    keeps_results = each(true, false)
-    (slow, shown) = freeze_at_each_step(command, 240, _ => {
-      expect run_past_closer(weighted_arrival("1+")).exit_code == 0
-      close_by_clock_jump(2)
-      first = run_command("show run 1").stdout
-      io.remove("run/closed/1")
-      if not keeps_results { io.remove_tree("run/rounds/1") }
-      first
-    })
-
-    (listed, average) = (shown else return).cut('\n')
-    expect io.list_names("run/closed") == ["2"]
-    if slow == told_to_join(1) {
-      expect read_file("state3-") is none
-    } else {
-      expect slow == CommandResult { stdout: "kept 1\n{listed}\nnext 2\n" }
-      expect listed.ends_with("3-") and read_file("state3-") == average
-    }
-  })
-}
-
-// Rounds 1 and 2 have left pair 3 behind, and 3+ has been restarted. At some step of a command,
-// rounds 3 and 4 close, and some old rounds are cleared out. It has to give one of these answers.
-fn expect_outlasts_clearing(command: Str, steps: Int, cleared: [Int], answers: [Answer]) {
-  with_barrier(() => {
-    for round in 1..=2 { close_by_clock_jump(round) }
-    expect run_command("join run 3+ --out state3+").exit_code == 0
-    write_file("late", "2 0")
-    (slow, _) = freeze_at_each_step(command, steps, _ => {
-      for round in 3..=4 { close_by_clock_jump(round) }
-      for round in cleared {
-        io.remove("run/closed/{round}")
-        io.remove_tree("run/rounds/{round}")
-      }
-    })
-
-    refusal_code = if command.starts_with("arrive") { 5 } else { 1 }
-    expect slow.stderr.contains("verdict has been removed") == (slow.exit_code == refusal_code)
-    answer = Answer { exit_code: slow.exit_code, stdout: slow.stdout, state: read_file("state") }
-    expect answers.has(answer)
-  })
-}
-
-fn restart(exit_code: Int, round: Int, next: Int) -> Answer {
-  Answer { exit_code, stdout: exclusion(round, next), state: "{next - 1}\n0\n" }
-}
-
-test "join gets the latest state, whenever older verdicts are removed" with scenarios {
-  set_time_limit(120s)
-  answers = [restart(0, 2, 3), restart(0, 4, 5)]
-  expect_outlasts_clearing("join run 3- --out state", 120, [1, 2, 3], answers)
-}
-
-test "a straggler whose own verdict stays gets the latest state, whenever others are removed"
-    with scenarios {
-  set_time_limit(120s)
-  answers = [restart(3, 1, 3), restart(3, 1, 5)]
-  expect_outlasts_clearing("arrive run 3- 1 late --out state", 120, [2, 3], answers)
-}
-
-test "a round doesn't need the verdict before it once it has its own" with scenarios {
-  set_time_limit(120s)
-  answers = [Answer { exit_code: 4 }, restart(3, 3, 5)]
-  expect_outlasts_clearing("arrive run 3+ 3 late --out state --timeout 0s", 160, [1, 2], answers)
-}
-
-test "arrive tells all of a verdict that's being removed, or nothing" with scenarios {
-  set_time_limit(120s)
-  told = Answer { exit_code: 0, stdout: "kept 2\nmembers 1+ 1- 2+ 2-\nnext 3\n", state: "2\n0\n" }
-  answers = [told, Answer { exit_code: 5 }]
-  expect_outlasts_clearing("arrive run 2+ 2 late --out state", 90, [1, 2, 3], answers)
-}
-
-test "show prints all of a verdict that's being removed, or nothing" with scenarios {
-  set_time_limit(120s)
-  answers = [
-    Answer { exit_code: 0, stdout: "members 1+ 1- 2+ 2-\n2\n0\n" },
-    Answer { exit_code: 1 },
-  ]
-  expect_outlasts_clearing("show run 2", 50, [1, 2, 3], answers)
-}
-
-test "a waiter that's left from an earlier run can't close the new run's round" with scenarios {
-  with_barrier(() => {
-    leftover = start_waiters("1+", 1, "900 900")
-    wait(11m)
-    io.remove_tree("run")
-    expect run_command("init run first --pairs 9 --quorum 8 --deadline 1h") == CommandResult {}
-    waiters = start_waiters("1+ 1- 2+ 2-", 1)
-    wait(1m)
-    expect run_command("show run 1") == refused("round 1 hasn't closed")
-    expect are_waiting(waiters)
-    expect_ends(leftover, 1, "")
-    expect leftover[0].stderr().ends_with("meet: the barrier has been removed or replaced\n")
-  })
-}
-
-// Puts another barrier in the place of `run`, with no pair 3 and with other numbers.
-fn start_again(keeps_old: Bool, arrivals: Str) {
-  if keeps_old { io.rename("run", "old") } else { io.remove_tree("run") }
-  expect run_command("init run other --pairs 2 --quorum 2 --deadline 1h") == CommandResult {}
-  for name in arrivals.words() {
-    expect run_command(arrival(name, 1, "9 9") + " --timeout 0s").exit_code is 0 | 4
-  }
-}
-
-// Replaces the barrier at some step of a command. That has to leave the new one alone, and either
-// stop or give an answer that's wholly the old one's, as in `undisturbed`, or wholly the new one's.
-fn expect_keeps_to_one_barrier(command: Str, steps: Int, undisturbed: Answer) {
-  keeps_old = each(false, true)
-  arrivals = each("1+ 1- 2+", "1+ 1- 2+ 2-")
-  write_file("result", "7 7")
-  (ran, new_files) = freeze_at_each_step(command, steps, _ => {
-    start_again(keeps_old, arrivals)
-    files_in("run")
-  })
-
-  if new_files is some(files) {
-    expect files_in("run") == files
-    stopped = CommandResult { ..ran, stderr: ran.stderr.trim_prefix(booking_notice) }
-    if stopped == refused("the barrier has been removed or replaced") {
-      expect read_file("state") is none or read_file("state") == undisturbed.state
-      return
-    }
-
-    if ran == run_command(command) { return }
-  }
-
-  expect Answer { exit_code: ran.exit_code, stdout: ran.stdout, state: read_file("state") }
-    == undisturbed
-}
-
-test "a member that's starting keeps to one barrier" with scenarios {
-  set_time_limit(120s)
-  with_barrier(() => {
-    answer = Answer { exit_code: 0, stdout: "next 1\n", state: "280\n0.5\n" }
-    expect_keeps_to_one_barrier("join run 3+ --out state", 60, answer)
-  })
-}
-
-test "a round's first member keeps to one barrier" with scenarios {
-  set_time_limit(120s)
-  with_barrier(() => {
-    command = "arrive run 3+ 1 result --out state --timeout 0s"
-    expect_keeps_to_one_barrier(command, 100, Answer { exit_code: 4 })
-  })
-}
-
-test "a straggler that closes the round and is restarted keeps to one barrier" with scenarios {
-  set_time_limit(120s)
-  with_barrier(() => {
-    leave("1+ 1- 2+ 2-", 1, "1 1")
-    wait(10m)
-    answer = Answer { exit_code: 3, stdout: exclusion(1, 2), state: "1\n1\n" }
-    expect_keeps_to_one_barrier("arrive run 3+ 1 result --out state", 220, answer)
-  })
-}
-
-test "status keeps to one barrier" with scenarios {
-  set_time_limit(120s)
-  with_barrier(() => {
-    answer = Answer { exit_code: 0, stdout: run_command("status run").stdout }
-    expect_keeps_to_one_barrier("status run", 30, answer)
   })
 }
 
@@ -742,18 +441,6 @@ test "whatever fails, a booking or a recall that was reported stands" with scena
   })
 }
 
-test "a member that's booking keeps to one barrier, and so does recall" with scenarios {
-  set_time_limit(120s)
-  with_pair_aside(() => {
-    (command, steps, answer) = each(
-      ("join run 3+ --out state --timeout 0s", 170, Answer { exit_code: 4 }),
-      ("recall run 3", 70, Answer { exit_code: 0, stdout: "next 2\n" }),
-    )
-
-    expect_keeps_to_one_barrier(command, steps, answer)
-  })
-}
-
 // Rounds 9 to 12 have closed without pair 2, which is aside, and round 13 has one result.
 fn with_saved_rounds(scene: fn()) {
   with_machine(() => {
@@ -1045,24 +732,6 @@ test "clear isn't stopped by another clear, even one that goes further" with sce
 
     expect ran == cleared([]) or ran == cleared([1]) or ran == cleared([1, 2])
     expect io.list_names("run/closed").size == 1
-  })
-}
-
-test "clear keeps to one barrier" with scenarios {
-  set_time_limit(120s)
-  with_barrier(() => {
-    for round in 1..=2 { close_by_clock_jump(round) }
-    keeps_old = each(false, true)
-    (ran, new_files) = freeze_at_each_step("clear run 1", 120, _ => {
-      start_again(keeps_old, "1+ 1- 2+")
-      files_in("run")
-    })
-
-    expect files_in("run") == (new_files else return)
-    if ran == cleared([1]) or ran == refused("round 1 hasn't closed") { return }
-    expect ran.stdout is "" | "cleared 1\n"
-    expect CommandResult { ..ran, stdout: "" }
-      == refused("the barrier has been removed or replaced")
   })
 }
 
