@@ -6,7 +6,7 @@ import server/scenarios {
   CommandResult, power_loss, read_file, read_file_bytes, remove_file, run_command, wait, write_file,
 }
 import ../main { with_machine }
-import ./support/answers { cleared, exclusion, refused, removed, told_to_join }
+import ./support/answers { cleared, exclusion, latest_notice, refused, removed, told_to_join }
 import ./support/barriers { init_run, with_barrier }
 import ./support/commands { arrival, close_by_clock_jump, close_with_waiters, leave }
 import ./support/files { clear_out, files_in, names_below }
@@ -33,10 +33,6 @@ fn with_saved_rounds(scene: fn()) {
 }
 
 const saved_status = "round 13\nquorum 1 of 2\narrived 1+\nmissing 1-\nbooked 2+\naside 2-\n"
-
-fn latest_notice(round: Int) -> Text {
-  "meet: round {round}'s verdict is kept until a later round has closed\n"
-}
 
 // Expects `clear` to remove all that these rounds have, and to change nothing else on the machine.
 fn expect_clears_only(last: Int, rounds: [Int]) {

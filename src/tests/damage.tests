@@ -109,3 +109,11 @@ test "wherever a start is cut, every command stops and changes nothing" with sce
     expect files_in("run") == before and read_file("state1-") is none
   })
 }
+
+test "status reports a start that has fewer numbers than it says" with scenarios {
+  with_machine(() => {
+    plant_start(pairs: 2, quorum: 1, size: 1, aside_after: 1, saved_size: 2)
+    for name in ["closed", "rounds"] { write_file("run/{name}/notes", "hello\n") }
+    expect run_command("status run") == damaged_start
+  })
+}

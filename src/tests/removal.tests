@@ -6,7 +6,7 @@ import server/scenarios {
 import ./support/answers { Answer, exclusion, refused, removed, told_to_join }
 import ./support/barriers { with_barrier }
 import ./support/commands { arrival, close_by_clock_jump, close_with_waiters, expect_ends, leave }
-import ./support/files { files_in, names_below }
+import ./support/files { clear_out, files_in, names_below }
 import ./support/freezing { freeze_at_each_step, run_past_closer }
 import ./support/weighted { expect_one_story, race, weighted_arrival, with_overdue_round }
 
@@ -173,10 +173,7 @@ fn expect_outlasts_clearing(command: Str, steps: Int, cleared: [Int], answers: [
     write_file("late", "2 0")
     (slow, _) = freeze_at_each_step(command, steps, _ => {
       for round in 3..=4 { close_by_clock_jump(round) }
-      for round in cleared {
-        io.remove("run/closed/{round}")
-        io.remove_tree("run/rounds/{round}")
-      }
+      for round in cleared { clear_out(round) }
     })
 
     refusal_code = if command.starts_with("arrive") { 5 } else { 1 }

@@ -1,11 +1,11 @@
 // Barriers whose files were on disk before the test's commands ran, as an earlier version left
 // them.
-import server/scenarios { CommandResult, read_file, run_command, write_file }
+import server/scenarios { CommandResult, read_file, remove_file, run_command, write_file }
 import ../main { with_machine }
-import ./support/answers { cleared, exclusion, refused, still_aside, told_to_join }
+import ./support/answers { cleared, exclusion, latest_notice, refused, still_aside, told_to_join }
 import ./support/barriers { repeat_planted_init }
 import ./support/commands { arrival, book, leave }
-import ./support/planted { plant_results, plant_start, plant_verdict }
+import ./support/planted { plant_results, plant_start, plant_verdict, planted_number }
 
 test "a barrier that was saved and cleared out before removal was allowed still works"
     with scenarios {
@@ -72,5 +72,33 @@ test "a pair is set aside, booked and called back, from results that were left b
     }
 
     expect run_command("recall run 3") == CommandResult { stdout: "next 3\n" }
+  })
+}
+
+test "a round that was left with one result and a stale turn is closed, cleared and joined"
+    with scenarios {
+  with_machine(() => {
+    plant_start(pairs: 2, quorum: 1, size: 2, aside_after: 1, saved_size: 2)
+    write_file("run/closed/notes", "hello\n")
+    plant_results("1+", 1)
+    expect run_command("arrive run 1+ 1 - --out state --timeout 0s", input: "1 2\n")
+      == refused("this member has already left other numbers for round 1")
+    arrive = "arrive run 1- 1 - --out state --timeout 0s"
+    expect run_command(arrive, input: "1 nan\n") == refused("value 2 isn't a finite decimal number")
+
+    // Somebody took a turn at closing in 2020.
+    write_file("run/rounds/1/turn-0/1577836800000/notes", "hello\n")
+    average = "0\n{planted_number}\n"
+    expect run_command(arrive, input: "-{planted_number} {planted_number}\n")
+      == CommandResult { stdout: "kept 1\nmembers 1+ 1-\nnext 2\n" }
+    expect read_file("state") == average
+    expect run_command("clear run 1") == CommandResult { ..cleared([1]), stderr: latest_notice(1) }
+    expect run_command("show run 1") == CommandResult { stdout: "members 1+ 1-\n{average}" }
+
+    remove_file("state")
+    expect run_command("recall run 2") == CommandResult { stdout: "next 2\n" }
+    expect run_command("join run 2- --out state --timeout 0s")
+      == CommandResult { stdout: "excluded 1\nmembers 1+ 1-\nnext 2\n" }
+    expect read_file("state") == average
   })
 }

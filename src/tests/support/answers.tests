@@ -33,3 +33,8 @@ pub const still_aside = CommandResult {
 pub fn cleared(rounds: [Int]) -> CommandResult {
   CommandResult { stdout: rounds.map(round => "cleared {round}\n").join("") }
 }
+
+// What `clear` says when it has to keep the verdict of the round that it was given.
+pub fn latest_notice(round: Int) -> Text {
+  "meet: round {round}'s verdict is kept until a later round has closed\n"
+}
