@@ -23,8 +23,7 @@ import ./members { Member, Pair }
 import ./numbers { Finite }
 import ./records { Location, Record }
 import ./roll { Absence, Absences, Count, Roll }
-
-pub type Round = Int where it >= 1
+import ./rounds { Round }
 
 pub data Plan {
   ensemble: Ensemble,
@@ -647,7 +646,7 @@ fn Barrier.latest_closed(self) -> Int {
     last io.list_names returned names and names.any(name => name.to_int() == result)
   }
 
-  io.list_names(@closed_folder()).filter_map(name => Round.of(try name.to_int())).max() else 0
+  rounds.named_in(io.list_names(@closed_folder())).max() else 0
 }
 
 pub fn Barrier.open_round(self) -> Round { @latest_closed() + 1 }
@@ -802,7 +801,7 @@ fn open_if_there(path: Path) -> io.Folder? {
 
 fn rounds_in(folder: io.Folder?) -> List<Round> {
   names = (folder?.list_names() else []) catch io.Error { reason: :missing, .. } { [] }
-  names.filter_map(name => Round.of(try name.to_int()))
+  rounds.named_in(names)
 }
 
 // A slow member can add to a closed round's folder as it's being emptied, or make it again. That's
@@ -810,19 +809,19 @@ fn rounds_in(folder: io.Folder?) -> List<Round> {
 const max_removal_retries = 100
 
 // Returns whether there was anything to remove.
-fn Barrier.remove_results(self, rounds: io.Folder, round: Round) -> Bool {
+fn Barrier.remove_results(self, results: io.Folder, round: Round) -> Bool {
   claim never uses files except [files.read, io.Folder.remove_tree]
   claim before io.Folder.remove_tree(folder, name, _) {
-    identical(folder, rounds) and name == "{round}" and Barrier.check_current returned _
+    identical(folder, results) and name == "{round}" and Barrier.check_current returned _
   }
 
-  if rounds.stat("{round}") is none { return false }
+  if results.stat("{round}") is none { return false }
   var retries = 0
   loop {
     @check_current()
-    rounds.remove_tree("{round}", durable: false) catch e {
+    results.remove_tree("{round}", durable: false) catch e {
       if e.reason is not :not_empty | :busy or retries == max_removal_retries {
-        fail rounds.error(left_over(rounds, "{round}"), e.reason)
+        fail results.error(left_over(results, "{round}"), e.reason)
       }
 
       retries += 1

@@ -1,8 +1,9 @@
 // A waiter's part in closing a round: it times the deadline, and closes the round when it may.
-import ./barrier { Barrier, Round }
+import ./barrier { Barrier }
 import ./closing
 import ./members { Pair }
 import ./roll { Roll }
+import ./rounds { Round }
 
 // How long a waiter leaves the closing to another, before it supposes that one to be frozen.
 const patience = 5s

@@ -2,7 +2,7 @@
 import cli
 import file_details
 import io
-import ./barrier { Barrier, Plan, Round, Verdict, VerdictRemoved }
+import ./barrier { Barrier, Plan, Verdict, VerdictRemoved }
 import ./closer { Closer }
 import ./closing { Ensemble }
 import ./meeting { Outcome, Timeout }
@@ -10,6 +10,7 @@ import ./members { Member, Pair }
 import ./numbers { Finite }
 import ./records
 import ./roll { Count, Roll }
+import ./rounds { Round }
 
 // Apart from the state that it hands out, the only files that the program writes are new records,
 // and the only ones that it removes are drafts and old rounds.

@@ -1,11 +1,12 @@
 // What a member does at the barrier: leave its numbers, wait, and close the round if it may.
 import io
-import ./barrier { Barrier, Glance, Refusal, Round, Verdict, VerdictRemoved }
+import ./barrier { Barrier, Glance, Refusal, Verdict, VerdictRemoved }
 import ./bell { Bell }
 import ./closer { Closer }
 import ./members { Member, Pair }
 import ./numbers { Finite }
 import ./roll { Roll }
+import ./rounds { Round }
 
 const poll_interval = 500ms
 

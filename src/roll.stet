@@ -1,6 +1,6 @@
 // The rules for which pairs are aside. They use no ports.
-import ./barrier { Round }
 import ./members { Member, Pair, minus, plus }
+import ./rounds { Round }
 
 pub type Count = Int where it >= 1
 
