@@ -18,9 +18,9 @@ import json { Json }
 import time
 import unix { FileControl }
 import ./bell { Bell }
-import ./closing { Ensemble }
 import ./members { Member, Pair }
 import ./numbers { Finite }
+import ./quorum { Ensemble }
 import ./records { Location, Record }
 import ./roll { Absence, Absences, Count, Roll }
 import ./rounds { Round }

@@ -1,7 +1,7 @@
 // A waiter's part in closing a round: it times the deadline, and closes the round when it may.
 import ./barrier { Barrier }
-import ./closing
 import ./members { Pair }
+import ./quorum
 import ./roll { Roll }
 import ./rounds { Round }
 
@@ -42,19 +42,19 @@ pub spec fn is_past_deadline(place: Barrier, round: Round) -> Bool {
 // Closes the round if that's due, unless another waiter is doing so.
 pub fn Closer.attempt(edit self, place: Barrier) -> Attempt {
   // The closing rule is told that time is up just when it is, no sooner and no later.
-  claim before closing.decide(_, _, _, is_overdue) {
+  claim before quorum.decide(_, _, _, is_overdue) {
     is_overdue == is_past_deadline(place, old @opening.round)
   }
 
   // It's told of just the pairs that are aside, once this round's recalls have been looked for.
-  claim before closing.decide(_, _, aside, _) {
+  claim before quorum.decide(_, _, aside, _) {
     last Barrier.with_recalls(_, opening) returned roll
       and identical(opening, old @opening)
       and every pair: Pair { aside.has(pair) == roll.is_aside(pair) }
   }
 
   claim if succeeds and result is :stalled {
-    last closing.decide(_, _, _, is_overdue) returned none and is_overdue
+    last quorum.decide(_, _, _, is_overdue) returned none and is_overdue
   }
 
   // A member's own wait is time that has really gone by since it began.
@@ -71,7 +71,7 @@ pub fn Closer.attempt(edit self, place: Barrier) -> Attempt {
   is_overdue = left <= 0s
   arrived = place.arrived(round)
   roll = place.with_recalls(@opening)
-  if closing.decide(place.plan.ensemble, arrived, roll.aside(), is_overdue) is some(pairs) {
+  if quorum.decide(place.plan.ensemble, arrived, roll.aside(), is_overdue) is some(pairs) {
     if next_turn(place, round) is some(turn)
         and place.with_turn(round, turn, () => close(place, roll, pairs)) {
       return :closed

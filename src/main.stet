@@ -4,10 +4,10 @@ import file_details
 import io
 import ./barrier { Barrier, Plan, Verdict, VerdictRemoved }
 import ./closer { Closer }
-import ./closing { Ensemble }
 import ./meeting { Outcome, Timeout }
 import ./members { Member, Pair }
 import ./numbers { Finite }
+import ./quorum { Ensemble }
 import ./records
 import ./roll { Count, Roll }
 import ./rounds { Round }
@@ -50,7 +50,7 @@ claim never uses records.publish except [barrier.create, Barrier.publish]
 claim before Barrier.close(place, round, pairs, _) {
   last Barrier.arrived(_, listed_round) returned arrived
     and listed_round == round
-    and last closing.decide(ensemble, given, _, _) returned some(chosen)
+    and last quorum.decide(ensemble, given, _, _) returned some(chosen)
     and ensemble == place.plan.ensemble
     and given == arrived
     and chosen == pairs

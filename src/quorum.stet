@@ -1,4 +1,4 @@
-// The rule for when a round may close, and with whom. It uses no ports.
+// The closing rule, which says when a round may close, and with whom. It uses no ports.
 import ./members { Member, Pair, minus, plus }
 
 // How many pairs there are, and how many of them are enough to close a round.
