@@ -223,6 +223,12 @@ fn Barrier.rounds_folder(self) -> Path { "{@top}/rounds" }
 
 fn Barrier.round_folder(self, round: Round) -> Path { "{@top}/rounds/{round}" }
 
+// Runs a listing. Most folders are only made once something goes in them, and may be cleared out at
+// any time, so one that's missing has no names.
+fn empty_if_missing(listing: fn() -> List<Text> fails io.Error) -> List<Text> {
+  listing() catch io.Error { reason: :missing, .. } { [] }
+}
+
 fn Barrier.result_file(self, round: Round, member: Member) -> Location {
   Location { folder: @round_folder(round), name: "{member}.result" }
 }
@@ -270,7 +276,7 @@ pub fn Barrier.arrived(self, round: Round) -> List<Member> {
         and every member: Member { result.has(member) == names.has("{member}.result") })
   }
 
-  names = io.list_names(@round_folder(round)) catch io.Error { reason: :missing, .. } { [] }
+  names = empty_if_missing(() => io.list_names(@round_folder(round)))
   names.filter_map(name => Member.read(try name.strip_suffix(".result")))
 }
 
@@ -325,7 +331,7 @@ pub fn Barrier.with_recalls(self, opening: Roll) -> Roll {
 
   var roll = copy opening
   if roll.aside().is_empty() { return roll }
-  names = io.list_names(@round_folder(roll.round)) catch io.Error { reason: :missing, .. } { [] }
+  names = empty_if_missing(() => io.list_names(@round_folder(roll.round)))
   for pair in names.filter_map(name => Pair.of(try (try name.strip_suffix(".recall")).to_int())) {
     roll.recall(pair)
   }
@@ -400,10 +406,7 @@ fn Barrier.turn_folder(self, round: Round, number: Int) -> Path {
 pub fn Barrier.latest_turn(self, round: Round) -> Turn? {
   var latest: Turn? = none, number = 0
   loop {
-    names = io.list_names(@turn_folder(round, number)) catch io.Error { reason: :missing, .. } {
-      []
-    }
-
+    names = empty_if_missing(() => io.list_names(@turn_folder(round, number)))
     times = names.filter_map(name => Moment.checked_from_ms(try name.to_int()))
     latest = Turn { number, began: times.min() else return latest }
     number += 1
@@ -800,8 +803,7 @@ fn open_if_there(path: Path) -> io.Folder? {
 }
 
 fn rounds_in(folder: io.Folder?) -> List<Round> {
-  names = (folder?.list_names() else []) catch io.Error { reason: :missing, .. } { [] }
-  rounds.named_in(names)
+  rounds.named_in(empty_if_missing(() => folder?.list_names() else []))
 }
 
 // A slow member can add to a closed round's folder as it's being emptied, or make it again. That's
