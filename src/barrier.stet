@@ -180,10 +180,15 @@ pub fn open(top: Path) -> Barrier {
   Barrier { top, plan: start.header, size: start.count, start }
 }
 
-// Fails unless the folder still has the barrier that was opened. A command can outlive its run, and
-// the next run's files have the same names. Success vouches for all that was opened so far.
-pub fn Barrier.check_current(self) {
-  if not @start.is_at(start_file(@top)) { fail Replaced {} }
+// Fails unless the folder still has the very `start` that was opened, and all of it. A command can
+// outlive its run, and the next run's files have the same names. So success vouches for all that
+// was opened so far.
+pub fn Barrier.check_start_unchanged(self) {
+  match @start.condition_at(start_file(@top)) {
+    :unchanged => {}
+    :cut_short => fail @start.damaged()
+    :gone => fail Replaced {}
+  }
 }
 
 // Like `records.publish`, but never into a later barrier. The check comes once the folders are
@@ -196,11 +201,11 @@ fn Barrier.publish<T: Json, E>(
   fill: fn(fn([Finite]) fails io.Error) fails E | io.Error,
 ) -> Bool {
   claim before FileControl.link_in(_, _, _, _) {
-    after io.Folder.open_to_edit returned _ { Barrier.check_current returned _ }
+    after io.Folder.open_to_edit returned _ { Barrier.check_start_unchanged returned _ }
   }
 
   records.publish(at, drafts, header, add => {
-    @check_current()
+    @check_start_unchanged()
     fill(add)
   })
 }
@@ -351,7 +356,7 @@ pub fn Barrier.book(self, member: Member, absence: Absence) {
     io.make_folders(file.folder)
     _ = @publish(file, file.folder, Label { round: absence.awaited, member }, _ => {})
   } catch io.Error(cause) {
-    @check_current()  // The folder may have gone with the barrier.
+    @check_start_unchanged()  // The folder may have gone with the barrier.
     fail cause
   }
 }
@@ -428,7 +433,7 @@ pub fn Barrier.is_held(self, round: Round, turn: Turn) -> Bool {
 pub fn Barrier.with_turn<E>(self, round: Round, number: Int, work: fn() fails E) -> Bool {
   io.make_folders(@turn_folder(round, number), durable: false)
   folder = io.Folder.open_to_edit(@turn_folder(round, number))
-  @check_current()
+  @check_start_unchanged()
   _lock = folder.lock(0s) catch e {
     if e.reason is :busy {
       note_time(folder)  // Whoever has the turn may have frozen before it could.
@@ -516,12 +521,12 @@ pub fn Barrier.discard_drafts(self, round: Round) {
   claim before io.Folder.open_to_edit(path) { path == @round_folder(round) }
   claim before io.Folder.remove(_, name, _) {
     records.is_draft(name)
-      and after io.Folder.open_to_edit returned _ { Barrier.check_current returned _ }
+      and after io.Folder.open_to_edit returned _ { Barrier.check_start_unchanged returned _ }
   }
 
   {
     folder = io.Folder.open_to_edit(@round_folder(round))
-    @check_current()
+    @check_start_unchanged()
     for name in folder.list_names() {
       if records.is_draft(name) { folder.remove(name, durable: false) }
     }
@@ -568,7 +573,8 @@ fn Barrier.result_block(self, round: Round, member: Member, index: Size) -> List
   record.block(index)
 }
 
-fn Barrier.find_verdict(self, round: Round) -> Record<Verdict>? {
+// Returns none if there's no such file, whether the round is open or its verdict has been removed.
+fn Barrier.verdict_record_if_there(self, round: Round) -> Record<Verdict>? {
   claim before records.open<Verdict>(file) { file == @verdict_file(round) }
 
   // Nobody acts on a verdict that a power cut could take back.
@@ -576,7 +582,7 @@ fn Barrier.find_verdict(self, round: Round) -> Record<Verdict>? {
   claim before io.sync(_) { records.open<Verdict> returned some(_) }
 
   found = records.open<Verdict>(@verdict_file(round))
-  @check_current()
+  @check_start_unchanged()
   record = try take found
   if record.header.round != round or record.count != @size { fail record.damaged() }
   if not record.header.has_possible_absences() { fail record.damaged() }
@@ -589,23 +595,23 @@ fn Barrier.find_verdict(self, round: Round) -> Record<Verdict>? {
 
 // Returns none if the round hadn't closed when this began, and fails if its verdict has been
 // removed.
-pub fn Barrier.open_verdict(self, round: Round) -> Record<Verdict>? {
+pub fn Barrier.verdict_record_if_closed(self, round: Round) -> Record<Verdict>? {
   // A round never passes for open when a later one was found closed.
   claim if succeeds and result is none {
     (last Barrier.latest_closed returned latest and latest <= round)
       or Barrier.latest_closed failed io.Error { reason: :missing, .. }
   }
 
-  if @find_verdict(round) is some(record) { return record }
+  if @verdict_record_if_there(round) is some(record) { return record }
   latest = @latest_closed() catch io.Error { reason: :missing, .. } { 0 }
   if latest <= round { return none }
 
   // Both rounds may have closed since the first look.
-  @find_verdict(round) else fail VerdictRemoved { round }
+  @verdict_record_if_there(round) else fail VerdictRemoved { round }
 }
 
-// Like `open_verdict`, without the average.
-pub fn Barrier.verdict(self, round: Round) -> Verdict? {
+// Like `verdict_record_if_closed`, without the average.
+pub fn Barrier.verdict_if_closed(self, round: Round) -> Verdict? {
   // It's whatever the round's one record says.
   claim if succeeds {
     any records.open<Verdict>(file) returned found {
@@ -618,7 +624,7 @@ pub fn Barrier.verdict(self, round: Round) -> Verdict? {
     verdict.round == round and io.sync(@closed_folder()) returned _
   }
 
-  (try @open_verdict(round)).header
+  (try @verdict_record_if_closed(round)).header
 }
 
 // What can be seen of a round's verdict without listing all of them. It changes when the round
@@ -628,7 +634,7 @@ pub data Glance { has_verdict: Bool, folder: io.Stat? }
 pub fn Barrier.glance(self, round: Round) -> Glance {
   folder = io.stat(@closed_folder())
   has_verdict = io.exists(@verdict_file(round).path())
-  @check_current()
+  @check_start_unchanged()
   Glance { has_verdict, folder }
 }
 
@@ -661,7 +667,7 @@ pub fn Barrier.has_closed(self, round: Round) -> Bool {
   }
 
   latest = @latest_closed()
-  @check_current()
+  @check_start_unchanged()
   round <= latest
 }
 
@@ -671,7 +677,7 @@ pub fn Barrier.verdict_before(self, round: Round) -> Verdict? {
   claim if succeeds and result is some(previous) { previous.round == round - 1 }
 
   if round == 1 { return none }
-  @verdict(round - 1) else fail Refusal.not_open(round)
+  @verdict_if_closed(round - 1) else fail Refusal.not_open(round)
 }
 
 // Returns where the pairs stood when a round opened.
@@ -712,7 +718,7 @@ fn Barrier.latest_verdict(self) -> Verdict? {
   loop {
     round = @open_round() catch io.Error { reason: :missing, .. } { 1 }
     if round == 1 { return none }
-    found = @open_verdict(round - 1) catch VerdictRemoved(_) { continue }
+    found = @verdict_record_if_closed(round - 1) catch VerdictRemoved(_) { continue }
     record = take found else fail Refusal.not_open(round)
     for index in 0..records.block_count(record.count) {
       invariant were_read(record, index)
@@ -762,7 +768,7 @@ pub fn Barrier.clear(self, last: Round, report: fn(Round)) -> Bool {
   results = open_if_there(@rounds_folder())
   verdicts = open_if_there(@closed_folder())
   listed = Set.of(rounds_in(results) + rounds_in(verdicts)).keys()
-  @check_current()
+  @check_start_unchanged()
   if last > latest { fail Refusal.not_closed(last) }
 
   // The oldest go first, so that a listing which misses the newer verdicts finds no older one that
@@ -775,7 +781,7 @@ pub fn Barrier.clear(self, last: Round, report: fn(Round)) -> Bool {
 
   if results is some(folder) { folder.sync() }
   if verdicts is some(folder) { folder.sync() }
-  @check_current()  // The rest may have gone with the barrier.
+  @check_start_unchanged()  // The rest may have gone with the barrier.
   last == latest
 }
 
@@ -785,7 +791,7 @@ spec fn is_opened(folder: io.Folder, path: Path) -> Bool {
 
 // Whether the verdict of this round or a later one has been read, down to its last number.
 spec fn found_verdict_from(round: Int) -> Bool {
-  any Barrier.open_verdict returned found {
+  any Barrier.verdict_record_if_closed returned found {
     found is some(verdict)
       and verdict.header.round >= round
       and were_read(verdict, records.block_count(verdict.count))
@@ -814,13 +820,13 @@ const max_removal_retries = 100
 fn Barrier.remove_results(self, results: io.Folder, round: Round) -> Bool {
   claim never uses files except [files.read, io.Folder.remove_tree]
   claim before io.Folder.remove_tree(folder, name, _) {
-    identical(folder, results) and name == "{round}" and Barrier.check_current returned _
+    identical(folder, results) and name == "{round}" and Barrier.check_start_unchanged returned _
   }
 
   if results.stat("{round}") is none { return false }
   var retries = 0
   loop {
-    @check_current()
+    @check_start_unchanged()
     results.remove_tree("{round}", durable: false) catch e {
       if e.reason is not :not_empty | :busy or retries == max_removal_retries {
         fail results.error(left_over(results, "{round}"), e.reason)
@@ -848,11 +854,11 @@ fn left_over(folder: io.Folder, top: Str) -> Text {
 fn Barrier.remove_verdict(self, closed: io.Folder, round: Round) -> Bool {
   claim never uses files except [files.read, io.Folder.remove]
   claim before io.Folder.remove(folder, name, _) {
-    identical(folder, closed) and name == "{round}" and Barrier.check_current returned _
+    identical(folder, closed) and name == "{round}" and Barrier.check_start_unchanged returned _
   }
 
   if closed.stat("{round}") is none { return false }
-  @check_current()
+  @check_start_unchanged()
   closed.remove("{round}", durable: false)
   true
 }
@@ -864,9 +870,9 @@ pub fn Barrier.export_state(self, round: Round, out: Path) {
   claim before records.open<Verdict>(file) { round > 1 and file == @verdict_file(round - 1) }
   claim if succeeds { io.save_or_print(out: out) returned _ }
 
-  @check_current()
+  @check_start_unchanged()
   if round == 1 { return export(@start, out) }
-  export(@open_verdict(round - 1) else fail Refusal.not_open(round), out)
+  export(@verdict_record_if_closed(round - 1) else fail Refusal.not_open(round), out)
 }
 
 // Writes a record's numbers as text. With no `out`, they go to standard output.

@@ -281,7 +281,7 @@ fn status(folder: Path) -> u8 {
   arrived = Set.of(place.arrived(round))
   booked = Set.of(place.booked(roll))
   clock = place.clock(round)
-  place.check_current()
+  place.check_start_unchanged()
   Console.print("round {round}")
   Console.print("quorum {ensemble.quorum} of {ensemble.pairs}")
   if clock is some(started) { Console.print("deadline {started + place.plan.deadline_ms}") }
@@ -307,7 +307,7 @@ fn status(folder: Path) -> u8 {
 
 fn show(folder: Path, round: Round) -> u8 {
   place = barrier.open(folder)
-  record = place.open_verdict(round) else fail barrier.Refusal.not_closed(round)
+  record = place.verdict_record_if_closed(round) else fail barrier.Refusal.not_closed(round)
   Console.print(member_line(record.header))
   barrier.export(record, none)
   0

@@ -60,7 +60,9 @@ pub fn arrive(
 
   // What it hears is the round's saved verdict, and not its own idea of who arrived.
   claim if succeeds {
-    any Barrier.verdict(_, asked) returned saved { asked == round and result.verdict == saved }
+    any Barrier.verdict_if_closed(_, asked) returned saved {
+      asked == round and result.verdict == saved
+    }
   }
 
   // A survivor goes on from that round's average.
@@ -74,7 +76,7 @@ pub fn arrive(
     left_in == round
       and left_by == member
       and identical(left, values)
-      and Barrier.verdict(round: round) returned none
+      and Barrier.verdict_if_closed(round: round) returned none
   }
 
   // The only members that are turned away for want of a restart are those who were left behind.
@@ -86,7 +88,7 @@ pub fn arrive(
 
   place.check_pair(member.pair)
   place.check_size(values)
-  verdict = if place.verdict(round) is some(earlier) {
+  verdict = if place.verdict_if_closed(round) is some(earlier) {
     place.check_same_result(round, member, values)
     earlier
   } else {
@@ -97,7 +99,7 @@ pub fn arrive(
       if refusal is not :not_restarted(_) | :aside(_) { fail refusal }
 
       // The note of its restart or its recall may have been removed along with the round's folder.
-      place.verdict(round) else fail refusal
+      place.verdict_if_closed(round) else fail refusal
     }
   }
 
@@ -116,9 +118,9 @@ fn in_round<E>(
 ) -> Verdict {
   (work() catch io.Error(cause) {
     if cause.reason is not :missing { fail cause }
-    place.verdict(round) else fail cause
+    place.verdict_if_closed(round) else fail cause
   }) catch VerdictRemoved(cause) {
-    place.verdict(round) else fail cause
+    place.verdict_if_closed(round) else fail cause
   }
 }
 
@@ -148,7 +150,9 @@ pub fn join(place: Barrier, member: Member, edit timeout: Timeout) -> Outcome {
   // It hears the saved verdict of the round before the one that it's sent to.
   claim if succeeds {
     if result.verdict is some(told) {
-      told.round == result.next - 1 and last Barrier.verdict returned saved and saved == told
+      told.round == result.next - 1
+        and last Barrier.verdict_if_closed returned saved
+        and saved == told
     } else {
       result.next == 1
     }
@@ -220,13 +224,16 @@ fn wait_for_verdict(place: Barrier, round: Round, edit timeout: Timeout) -> Verd
   place.start_clock(round)
   var closer = Closer.begin(place, round), lookout = Lookout.on(place, round), has_warned = false
   loop {
-    if lookout.sees_change(place) and place.verdict(round) is some(verdict) { return verdict }
+    if lookout.sees_change(place) and place.verdict_if_closed(round) is some(verdict) {
+      return verdict
+    }
+
     left = timeout.left()
     var pause = left
     match closer.attempt(place) {
       :closed => continue
       :retry(longest_pause) => pause = min(pause, longest_pause)
-      :stalled => if not has_warned and place.verdict(round) is none {
+      :stalled => if not has_warned and place.verdict_if_closed(round) is none {
         Log.line("meet: round {round} is past its deadline, with too few complete pairs")
         has_warned = true
       }
@@ -284,7 +291,7 @@ fn wait_while_aside(
 }
 
 fn check_verdict(place: Barrier, own_round: Round?) {
-  if own_round is some(round) { _ = place.verdict(round) }
+  if own_round is some(round) { _ = place.verdict_if_closed(round) }
 }
 
 // Waits until a round closes, the pair is called back to it or the time is up. Once the round's

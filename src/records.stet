@@ -47,13 +47,14 @@ pub fn open<T: Json + Owned>(at: Location) -> Record<T>? {
 
 pub fn Record.damaged(self) -> Damaged { Damaged { name: @file.name } }
 
-// Whether a name still leads to this very record. No other file can pass for one that's open.
-// Fails if the record is there, but has been cut short since it was opened.
-pub fn Record.is_at(self, at: Location) -> Bool {
-  there = io.stat(at.path()) else return false
-  if not there.is_same_file(@file.stat()) { return false }
-  if there.size < @start + @count * stored_size { fail @damaged() }
-  true
+// What has become of a record since it was opened. One that was replaced is `gone` too.
+pub type Condition = unchanged | cut_short | gone
+
+// No other file can pass for one that's open. The contents aren't read again.
+pub fn Record.condition_at(self, at: Location) -> Condition {
+  there = io.stat(at.path()) else return :gone
+  if not there.is_same_file(@file.stat()) { return :gone }
+  if there.size < @start + @count * stored_size { :cut_short } else { :unchanged }
 }
 
 pub fn block_count(count: Size) -> Size { count.ceil_div(block_size) }

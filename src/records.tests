@@ -37,6 +37,18 @@ test "the blocks make up the whole" {
   expect not opened().holds(values[..values.size - 1] + [0.5])
 }
 
+test "an open record can tell that it was cut short or replaced" {
+  expect publish_values("a", [1.0, 2.0])
+  record = opened()
+  expect record.condition_at(location) == :unchanged
+  io.open_to_write("record").resize(record.start + stored_size)
+  expect record.condition_at(location) == :cut_short
+  io.remove("record")
+  expect record.condition_at(location) == :gone
+  expect publish_values("a", [1.0, 2.0])
+  expect record.condition_at(location) == :gone
+}
+
 test "a file of another shape is damaged" {
   io.save("record", each("", "1 2\n", `{"name":"a"}`, `{"name":"a"}` + "\nabc"))
   expect open<Label>(location) fails Damaged { name: "./record" }
