@@ -29,10 +29,16 @@ pub data Plan {
   ensemble: Ensemble,
   deadline_ms: time.Milliseconds,
   aside_after: Count?,
-  size: Size?,  // How many numbers the starting state has. Earlier versions didn't save this.
+
+  // `create` fills this in, only so that a `start` that's cut short can be told. Earlier versions
+  // didn't, so everything else goes by `Barrier.size`.
+  saved_size: Size? = none,
 }
 
-pub Plan is Json { is_saved = true }
+pub Plan is Json {
+  is_saved = true
+  saved_size as "size"
+}
 
 // Only the latest verdict is sure to stay, so each carries forward all that's known of absences.
 pub data Verdict { round: Round, pairs: List<Pair>, absences: Absences = Map() }
@@ -54,14 +60,11 @@ Recall is Json { is_saved = true }
 data RoundClock { started: Moment }
 RoundClock is Json { is_saved = true }
 
-// `start` is held open to tell this barrier from a later one in the same folder. `size` is how many
-// numbers a state or a result has.
-pub type Barrier {
-  top: Path,
-  start: Record<Plan>,
-  pub readonly plan: Plan,
-  pub readonly size: Size,
-}
+// `start` is held open to tell this barrier from a later one in the same folder.
+pub type Barrier { top: Path, start: Record<Plan>, pub readonly plan: Plan }
+
+// How many numbers a state or a result has.
+fn Barrier.size(self) -> Size { @start.count }
 
 pub type Refusal =
   | no_barrier
@@ -116,7 +119,7 @@ pub VerdictRemoved is Shown {
 
 // Creates a barrier. It's safe to repeat with the same arguments, even at the same time.
 pub fn create(top: Path, plan: Plan, state: [Finite]) {
-  proved require plan.size == state.size
+  claim before records.publish<Plan>(_, _, saved, _) { saved.saved_size == state.size }
 
   // Commands know their run by its start, so new rounds only begin in a folder that had none.
   claim before io.make_folders(folder, _) {
@@ -137,7 +140,8 @@ pub fn create(top: Path, plan: Plan, state: [Finite]) {
     check_same_barrier(top, plan, state)
   }
 
-  if not records.publish(start_file(top), "{top}/rounds", plan, add => add(state)) {
+  header = Plan { ..plan, saved_size: state.size }
+  if not records.publish(start_file(top), "{top}/rounds", header, add => add(state)) {
     check_same_barrier(top, plan, state)
   }
 }
@@ -145,7 +149,7 @@ pub fn create(top: Path, plan: Plan, state: [Finite]) {
 fn check_same_barrier(top: Path, plan: Plan, state: [Finite]) {
   start = open_start(top)
   if not (is_folder("{top}/closed") and is_folder("{top}/rounds")) { fail Refusal.partly_removed }
-  expected = Plan { ..plan, size: start.header.size }  // `holds` compares the sizes.
+  expected = Plan { ..plan, saved_size: start.header.saved_size }  // `holds` compares the sizes.
   if json.encode(start.header) != json.encode(expected) or not start.holds(state) {
     fail Refusal.other_barrier
   }
@@ -167,17 +171,17 @@ fn start_file(top: Path) -> Location { Location { folder: top, name: "start" } }
 fn open_start(top: Path) -> Record<Plan> {
   start = records.open<Plan>(start_file(top)) else fail Refusal.no_barrier
   if start.count == 0 { fail start.damaged() }
-  if start.header.size is some(size) and start.count != size { fail start.damaged() }
+  if start.header.saved_size is some(size) and start.count != size { fail start.damaged() }
   start
 }
 
 pub fn open(top: Path) -> Barrier {
-  claim if succeeds { result.size > 0 }
-  claim if succeeds and result.plan.size is some(saved) { result.size == saved }
+  claim if succeeds { result.size() > 0 }
+  claim if succeeds and result.plan.saved_size is some(saved) { result.size() == saved }
 
   start = open_start(top)
   io.sync(top)  // Its creator may have been killed before it made the start durable.
-  Barrier { top, plan: start.header, size: start.count, start }
+  Barrier { top, plan: start.header, start }
 }
 
 // Fails unless the folder still has the very `start` that was opened, and all of it. A command can
@@ -215,7 +219,7 @@ pub fn Barrier.check_pair(self, pair: Pair) {
 }
 
 pub fn Barrier.check_size(self, result: [Finite]) {
-  if result.size != @size { fail Refusal.wrong_size(result.size, @size) }
+  if result.size != @size() { fail Refusal.wrong_size(result.size, @size()) }
 }
 
 fn Barrier.closed_folder(self) -> Path { "{@top}/closed" }
@@ -240,7 +244,7 @@ fn Barrier.result_file(self, round: Round, member: Member) -> Location {
 
 fn Barrier.open_result(self, round: Round, member: Member) -> Record<Label>? {
   record = try records.open<Label>(@result_file(round, member))
-  if record.header != Label { round, member } or record.count != @size { fail record.damaged() }
+  if record.header != Label { round, member } or record.count != @size() { fail record.damaged() }
   record
 }
 
@@ -482,7 +486,7 @@ pub fn Barrier.close(self, round: Round, pairs: [Pair], absences: Absences) {
   }
 
   claim before FileControl.link_in(_, _, _, _) {
-    records.write_numbers.calls.size == records.block_count(@size)
+    records.write_numbers.calls.size == records.block_count(@size())
   }
 
   // A free name isn't enough: the round has to be found open, once the average is worked out.
@@ -491,7 +495,7 @@ pub fn Barrier.close(self, round: Round, pairs: [Pair], absences: Absences) {
   }
 
   claim before Barrier.latest_closed(_) {
-    records.write_numbers.calls.size == records.block_count(@size)
+    records.write_numbers.calls.size == records.block_count(@size())
   }
 
   // This verdict lets the one before it be removed, so nobody may still be about to publish that.
@@ -502,7 +506,7 @@ pub fn Barrier.close(self, round: Round, pairs: [Pair], absences: Absences) {
   if round > 1 { @discard_drafts(round - 1) }
   verdict = Verdict { round, pairs: copy pairs, absences }
   _ = @publish(@verdict_file(round), @round_folder(round), verdict, add => {
-    for index in 0..records.block_count(@size) {
+    for index in 0..records.block_count(@size()) {
       if io.exists(@verdict_file(round).path()) { fail Overtaken {} }
       add(@average_block(round, pairs, index))
     }
@@ -562,7 +566,7 @@ fn Barrier.result_block(self, round: Round, member: Member, index: Size) -> List
   claim if succeeds {
     any Record<Label>.block(record, at) returned values {
       record.header == Label { round, member }
-        and record.count == @size
+        and record.count == @size()
         and at == index
         and identical(result, values)
     }
@@ -584,7 +588,7 @@ fn Barrier.verdict_record_if_there(self, round: Round) -> Record<Verdict>? {
   found = records.open<Verdict>(@verdict_file(round))
   @check_start_unchanged()
   record = try take found
-  if record.header.round != round or record.count != @size { fail record.damaged() }
+  if record.header.round != round or record.count != @size() { fail record.damaged() }
   if not record.header.has_possible_absences() { fail record.damaged() }
 
   // A verdict can be seen just before it's durable. If anyone acted on it then, a power cut could

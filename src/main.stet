@@ -178,15 +178,8 @@ fn open_beside(folder: Path, out: Path) -> Barrier {
 
 fn init(folder: Path, state: Path?, options: Init) -> u8 {
   ensemble = Ensemble { pairs: options.pairs, quorum: options.quorum }
-  values = read_numbers(state)
-  plan = Plan {
-    ensemble,
-    deadline_ms: options.deadline,
-    aside_after: options.aside_after,
-    size: values.size,
-  }
-
-  barrier.create(folder, plan, values)
+  plan = Plan { ensemble, deadline_ms: options.deadline, aside_after: options.aside_after }
+  barrier.create(folder, plan, read_numbers(state))
   0
 }
 
