@@ -1,14 +1,15 @@
-// A barrier's folder, whose files are all records (see records.stet):
+// A barrier's folder. These are its records (see records.stet):
 //
 //   start                 the plan, and the state that round 1 starts from
 //   rounds/7/3+.result    a member's numbers for round 7
 //   rounds/7/3+.restart   says that the member was given the state that round 7 starts from
 //   rounds/7/3.recall     says that the pair, which was aside, is called back to round 7
 //   rounds/7/clock        when the deadline began to run
-//   rounds/7/turn-0/      a folder, locked by a waiter that's working out the average
-//   rounds/7/turn-0/MS/   an empty folder, named for the millisecond at which that turn began
 //   closed/7              the pairs that round 7 closed with, their average, and who is absent
 //   bookings/3+.after-5   says that the member is ready, and was last waited for in round 5
+//
+// It also has the drafts of records that are being written, and the folders rounds/7/turn-N, by
+// which waiters take turns at closing (see turns.stet).
 //
 // A round is closed once it or any later round has a record in closed/, since the operator may
 // remove all but the latest. Only one can ever be published for a round, and every member takes the
@@ -230,11 +231,11 @@ fn Barrier.verdict_file(self, round: Round) -> Location {
 
 fn Barrier.rounds_folder(self) -> Path { "{@top}/rounds" }
 
-fn Barrier.round_folder(self, round: Round) -> Path { "{@top}/rounds/{round}" }
+pub fn Barrier.round_folder(self, round: Round) -> Path { "{@top}/rounds/{round}" }
 
 // Runs a listing. Most folders are only made once something goes in them, and may be cleared out at
 // any time, so one that's missing has no names.
-fn empty_if_missing(listing: fn() -> List<Text> fails io.Error) -> List<Text> {
+pub fn empty_if_missing(listing: fn() -> List<Text> fails io.Error) -> List<Text> {
   listing() catch io.Error { reason: :missing, .. } { [] }
 }
 
@@ -403,60 +404,6 @@ pub fn Barrier.start_clock(self, round: Round) {
     _ => {},
   )
 }
-
-// A turn at closing a round. They're numbered from 0.
-pub data Turn { number: Int, began: Moment }
-
-fn Barrier.turn_folder(self, round: Round, number: Int) -> Path {
-  "{@round_folder(round)}/turn-{number}/"
-}
-
-// Returns the last turn that anyone has taken, whether or not they still have it.
-pub fn Barrier.latest_turn(self, round: Round) -> Turn? {
-  var latest: Turn? = none, number = 0
-  loop {
-    names = empty_if_missing(() => io.list_names(@turn_folder(round, number)))
-    times = names.filter_map(name => Moment.checked_from_ms(try name.to_int()))
-    latest = Turn { number, began: times.min() else return latest }
-    number += 1
-  }
-}
-
-// The kernel frees the turn of a waiter that dies, but not of one that's frozen.
-pub fn Barrier.is_held(self, round: Round, turn: Turn) -> Bool {
-  _lock = io.lock(@turn_folder(round, turn.number), 0s, shared: true) catch e {
-    if e.reason is not :busy | :unsupported { fail e }
-    return e.reason is :busy
-  }
-
-  false
-}
-
-// Calls `work` and returns true, unless another waiter has this turn. Turns only save work: any
-// number of waiters can safely close a round at once.
-pub fn Barrier.with_turn<E>(self, round: Round, number: Int, work: fn() fails E) -> Bool {
-  io.make_folders(@turn_folder(round, number), durable: false)
-  folder = io.Folder.open_to_edit(@turn_folder(round, number))
-  @check_start_unchanged()
-  _lock = folder.lock(0s) catch e {
-    if e.reason is :busy {
-      note_time(folder)  // Whoever has the turn may have frozen before it could.
-      return false
-    }
-
-    if e.reason is not :unsupported { fail e }
-    work()  // This disk has no locks.
-    return true
-  }
-
-  note_time(folder)
-  work()
-  true
-}
-
-// Notes that a turn has been taken by now. The time is just a name, since that appears whole, and
-// needn't outlast a power cut.
-fn note_time(turn: io.Folder) { turn.make_folders("{Clock.now().ms()}", durable: false) }
 
 // Another waiter closed the round while this one was working out the average.
 type Overtaken {}

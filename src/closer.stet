@@ -4,9 +4,7 @@ import ./members { Pair }
 import ./quorum
 import ./roll { Roll }
 import ./rounds { Round }
-
-// How long a waiter leaves the closing to another, before it supposes that one to be frozen.
-const patience = 5s
+import ./turns
 
 // `began` is when this waiter knew the round's deadline to be running.
 pub type Closer { pub readonly opening: Roll, began: MonotonicTime }
@@ -40,16 +38,16 @@ pub spec fn is_past_deadline(place: Barrier, round: Round) -> Bool {
 }
 
 // Closes the round if that's due, unless another waiter is doing so.
-pub fn Closer.attempt(edit self, place: Barrier) -> Attempt {
+pub fn Closer.attempt(self, place: Barrier) -> Attempt {
   // The closing rule is told that time is up just when it is, no sooner and no later.
   claim before quorum.decide(_, _, _, is_overdue) {
-    is_overdue == is_past_deadline(place, old @opening.round)
+    is_overdue == is_past_deadline(place, @opening.round)
   }
 
   // It's told of just the pairs that are aside, once this round's recalls have been looked for.
   claim before quorum.decide(_, _, aside, _) {
     last Barrier.with_recalls(_, opening) returned roll
-      and identical(opening, old @opening)
+      and identical(opening, @opening)
       and every pair: Pair { aside.has(pair) == roll.is_aside(pair) }
   }
 
@@ -58,9 +56,8 @@ pub fn Closer.attempt(edit self, place: Barrier) -> Attempt {
   }
 
   // A member's own wait is time that has really gone by since it began.
-  claim identical(@opening, old @opening) and @began == old @began
   claim before time_left(_, _, _, waited) {
-    last Clock.monotonic returned now and waited == now - old @began
+    last Clock.monotonic returned now and waited == now - @began
   }
 
   claim before time_left(_, _, given, _) { last Clock.now returned now and given == now }
@@ -72,24 +69,12 @@ pub fn Closer.attempt(edit self, place: Barrier) -> Attempt {
   arrived = place.arrived(round)
   roll = place.with_recalls(@opening)
   if quorum.decide(place.plan.ensemble, arrived, roll.aside(), is_overdue) is some(pairs) {
-    if next_turn(place, round) is some(turn)
-        and place.with_turn(round, turn, () => close(place, roll, pairs)) {
-      return :closed
-    }
+    if turns.with_turn(place, round, () => close(place, roll, pairs)) { return :closed }
   } else if is_overdue {
     return :stalled
   }
 
   :retry(if is_overdue { forever } else { left })
-}
-
-// At the deadline every waiter could close the round, and each would read every result. So one has
-// the turn, and there's only a new one once that waiter is gone or patience has run out. The folder
-// has the time, since no one command may wait that long. A clock that's set back far ends the turn.
-fn next_turn(place: Barrier, round: Round) -> Int? {
-  turn = place.latest_turn(round) else return 0
-  is_recent = (Clock.now() - turn.began).abs() < patience
-  if is_recent and place.is_held(round, turn) { none } else { turn.number + 1 }
 }
 
 fn close(place: Barrier, roll: Roll, pairs: [Pair]) {

@@ -330,7 +330,7 @@ fn wait_as_booked(
 
     left = timeout.left()
     var pause = left
-    if edit closer is some(begun) {
+    if closer is some(begun) {
       match begun.attempt(place) {
         :closed => return
         :retry(longest_pause) => pause = min(pause, longest_pause)
