@@ -3,6 +3,7 @@ import cli
 import file_details
 import io
 import ./barrier { Barrier, Plan, Verdict, VerdictRemoved }
+import ./clearing
 import ./closer { Closer }
 import ./meeting { Outcome, Timeout }
 import ./members { Member, Pair }
@@ -18,7 +19,7 @@ claim never uses files except [
   files.read,
   records.publish,
   Barrier.discard_drafts,
-  Barrier.clear,
+  clearing.clear,
   io.make_folders,
   io.Folder.open_to_edit,
   io.Folder.make_folders,
@@ -40,7 +41,7 @@ claim never uses records.publish except [
 ]
 
 claim never uses Barrier.discard_drafts except [Barrier.close]
-claim never uses Barrier.clear except [clear]
+claim never uses clearing.clear except [clear]
 
 // Once a barrier is open, every record is checked to be going into that same barrier.
 claim never uses records.publish except [barrier.create, Barrier.publish]
@@ -307,7 +308,8 @@ fn show(folder: Path, round: Round) -> u8 {
 }
 
 fn clear(folder: Path, last: Round) -> u8 {
-  kept_verdict = barrier.open(folder).clear(last, round => Console.print("cleared {round}"))
+  place = barrier.open(folder)
+  kept_verdict = clearing.clear(place, last, round => Console.print("cleared {round}"))
   if kept_verdict {
     Log.line("meet: round {last}'s verdict is kept until a later round has closed")
   }
@@ -317,7 +319,7 @@ fn clear(folder: Path, last: Round) -> u8 {
 
 fn run(command: Command) -> u8 {
   // Rounds are only cleared out on request, and up to the one that was named.
-  claim before Barrier.clear(_, last, _) { command is :clear(_, named) and last == named }
+  claim before clearing.clear(_, last, _) { command is :clear(_, named) and last == named }
 
   match command {
     :init(folder, state, options) => init(folder.path(), state.path(), options)
