@@ -26,6 +26,8 @@ import ./records { Location, Record }
 import ./roll { Absence, Absences, Count, Roll }
 import ./rounds { Round }
 
+part barrier/creation, barrier/results, barrier/absences
+
 pub data Plan {
   ensemble: Ensemble,
   deadline_ms: time.Milliseconds,
@@ -118,55 +120,6 @@ pub VerdictRemoved is Shown {
   }
 }
 
-// Creates a barrier. It's safe to repeat with the same arguments, even at the same time.
-pub fn create(top: Path, plan: Plan, state: [Finite]) {
-  claim before records.publish<Plan>(_, _, saved, _) { saved.saved_size == state.size }
-
-  // Commands know their run by its start, so new rounds only begin in a folder that had none.
-  claim before io.make_folders(folder, _) {
-    folder == top
-      or any io.list_names(listed) returned names { listed == top and not names.has("start") }
-  }
-
-  if state.is_empty() { fail Refusal.no_numbers }
-  io.make_folders(top)
-
-  // Rounds that are left from another run would pass for this one's. The start is looked for last,
-  // since a barrier that was created meanwhile may have rounds already.
-  if is_unused(top) {
-    io.make_folders("{top}/closed")
-    io.make_folders("{top}/rounds")
-  } else {
-    if not io.exists(start_file(top).path()) { fail Refusal.folder_in_use }
-    check_same_barrier(top, plan, state)
-  }
-
-  header = Plan { ..plan, saved_size: state.size }
-  if not records.publish(start_file(top), "{top}/rounds", header, add => add(state)) {
-    check_same_barrier(top, plan, state)
-  }
-}
-
-fn check_same_barrier(top: Path, plan: Plan, state: [Finite]) {
-  start = open_start(top)
-  if not (is_folder("{top}/closed") and is_folder("{top}/rounds")) { fail Refusal.partly_removed }
-  expected = Plan { ..plan, saved_size: start.header.saved_size }  // `holds` compares the sizes.
-  if json.encode(start.header) != json.encode(expected) or not start.holds(state) {
-    fail Refusal.other_barrier
-  }
-}
-
-// Whether the folder has nothing but what an unfinished `create` leaves.
-fn is_unused(top: Path) -> Bool {
-  io.list_names(top).all(name => {
-    name is "closed" | "rounds"
-      and is_folder("{top}/{name}")
-      and io.list_names("{top}/{name}").all(records.is_draft)
-  })
-}
-
-fn is_folder(path: Path) -> Bool { io.stat(path)?.kind == :folder }
-
 fn start_file(top: Path) -> Location { Location { folder: top, name: "start" } }
 
 fn open_start(top: Path) -> Record<Plan> {
@@ -237,172 +190,6 @@ pub fn Barrier.round_folder(self, round: Round) -> Path { "{@top}/rounds/{round}
 // any time, so one that's missing has no names.
 pub fn empty_if_missing(listing: fn() -> List<Text> fails io.Error) -> List<Text> {
   listing() catch io.Error { reason: :missing, .. } { [] }
-}
-
-fn Barrier.result_file(self, round: Round, member: Member) -> Location {
-  Location { folder: @round_folder(round), name: "{member}.result" }
-}
-
-fn Barrier.open_result(self, round: Round, member: Member) -> Record<Label>? {
-  record = try records.open<Label>(@result_file(round, member))
-  if record.header != Label { round, member } or record.count != @size() { fail record.damaged() }
-  record
-}
-
-// Leaves a member's numbers for a round. The first ones stand, and may be left again.
-pub fn Barrier.leave(self, round: Round, member: Member, values: [Finite]) {
-  // Just these numbers are saved, under this member's name and in this round.
-  claim before records.publish<Label>(file, _, saved, _) {
-    file == @result_file(round, member) and saved == Label { round, member }
-  }
-
-  claim before records.write_numbers(written, _) {
-    identical(written, values) and not records.write_numbers called
-  }
-
-  claim before FileControl.link_in(_, _, _, _) { records.write_numbers returned _ }
-
-  io.make_folders(@round_folder(round))
-  label = Label { round, member }
-  if not @publish(@result_file(round, member), @round_folder(round), label, add => add(values)) {
-    @check_same_result(round, member, values)
-  }
-}
-
-// Fails if the folder has other numbers from this member for this round.
-pub fn Barrier.check_same_result(self, round: Round, member: Member, result: [Finite]) {
-  if @open_result(round, member) is some(left) and not left.holds(result) {
-    fail Refusal.other_result(round)
-  }
-}
-
-// Lists the members that have left a result for a round.
-pub fn Barrier.arrived(self, round: Round) -> List<Member> {
-  // They're just the members whose result is in a listing of that round's folder.
-  claim before io.list_names(folder) { folder == @round_folder(round) }
-  claim if succeeds {
-    (result.is_empty() and io.list_names failed io.Error { reason: :missing, .. })
-      or (last io.list_names returned names
-        and every member: Member { result.has(member) == names.has("{member}.result") })
-  }
-
-  names = empty_if_missing(() => io.list_names(@round_folder(round)))
-  names.filter_map(name => Member.read(try name.strip_suffix(".result")))
-}
-
-fn Barrier.restart_file(self, round: Round, member: Member) -> Location {
-  Location { folder: @round_folder(round), name: "{member}.restart" }
-}
-
-// Notes that a member has been given the state that this round starts from.
-pub fn Barrier.note_restart(self, round: Round, member: Member) {
-  claim before records.publish<Label>(file, _, saved, _) {
-    file == @restart_file(round, member) and saved == Label { round, member }
-  }
-
-  io.make_folders(@round_folder(round))
-  _ = @publish(@restart_file(round, member), @round_folder(round), Label { round, member }, _ => {})
-}
-
-pub fn Barrier.was_restarted(self, round: Round, member: Member) -> Bool {
-  // It's true just if the note for this member and this round was found.
-  claim if succeeds {
-    any records.open<Label>(file) returned found {
-      file == @restart_file(round, member)
-        and if found is some(note) {
-          result and note.header == Label { round, member }
-        } else {
-          not result
-        }
-    }
-  }
-
-  record = records.open<Label>(@restart_file(round, member)) else return false
-  if record.header != Label { round, member } { fail record.damaged() }
-  true
-}
-
-// Calls a pair back to a round. That means nothing once the round has closed, as its verdict says
-// whether the closer saw it.
-pub fn Barrier.note_recall(self, round: Round, pair: Pair) {
-  io.make_folders(@round_folder(round))
-  file = Location { folder: @round_folder(round), name: "{pair}.recall" }
-  _ = @publish(file, file.folder, Recall { round, pair }, _ => {})
-}
-
-// Brings a round's opening roll up to date with the pairs that have been called back since.
-pub fn Barrier.with_recalls(self, opening: Roll) -> Roll {
-  claim if succeeds {
-    result.round == opening.round and every pair: Pair {
-      result.missed(pair) == opening.missed(pair)
-        and if result.is_aside(pair) { opening.is_aside(pair) }
-    }
-  }
-
-  var roll = copy opening
-  if roll.aside().is_empty() { return roll }
-  names = empty_if_missing(() => io.list_names(@round_folder(roll.round)))
-  for pair in names.filter_map(name => Pair.of(try (try name.strip_suffix(".recall")).to_int())) {
-    roll.recall(pair)
-  }
-
-  roll
-}
-
-// Bookings outlast rounds, so they and their drafts are kept apart from all that's cleared out.
-fn Barrier.booking_file(self, member: Member, absence: Absence) -> Location {
-  Location { folder: "{@top}/bookings", name: "{member}.after-{absence.awaited}" }
-}
-
-// Notes that a member whose pair is aside is ready to be called back.
-pub fn Barrier.book(self, member: Member, absence: Absence) {
-  file = @booking_file(member, absence)
-  {
-    io.make_folders(file.folder)
-    _ = @publish(file, file.folder, Label { round: absence.awaited, member }, _ => {})
-  } catch io.Error(cause) {
-    @check_start_unchanged()  // The folder may have gone with the barrier.
-    fail cause
-  }
-}
-
-// Lists the members that are aside and booked.
-pub fn Barrier.booked(self, roll: Roll) -> List<Member> {
-  members.of_pairs(roll.aside()).filter(member => {
-    roll.if_aside(member.pair) is some(absence) and io.exists(@booking_file(member, absence).path())
-  })
-}
-
-fn Barrier.clock_file(self, round: Round) -> Location {
-  Location { folder: @round_folder(round), name: "clock" }
-}
-
-// Returns when a round's deadline began to run, or none if it hasn't.
-pub fn Barrier.clock(self, round: Round) -> Moment? {
-  claim if succeeds {
-    any records.open<RoundClock>(file) returned found {
-      file == @clock_file(round)
-        and if found is some(saved) { result == saved.header.started } else { result is none }
-    }
-  }
-
-  record = try records.open<RoundClock>(@clock_file(round))
-  record.header.started
-}
-
-// Starts a round's deadline, unless it's running already.
-pub fn Barrier.start_clock(self, round: Round) {
-  claim before records.publish<RoundClock>(file, _, header, _) {
-    file == @clock_file(round) and last Clock.now returned now and header.started == now
-  }
-
-  if @clock(round) is not none { return }
-  _ = @publish(
-    @clock_file(round),
-    @round_folder(round),
-    RoundClock { started: Clock.now() },
-    _ => {},
-  )
 }
 
 // Another waiter closed the round while this one was working out the average.
@@ -629,36 +416,6 @@ pub fn Barrier.verdict_before(self, round: Round) -> Verdict? {
 
   if round == 1 { return none }
   @verdict_if_closed(round - 1) else fail Refusal.not_open(round)
-}
-
-// Returns where the pairs stood when a round opened.
-pub fn Barrier.opening_roll(self, round: Round) -> Roll {
-  // It comes from the plan and the verdict before that round, and from nothing that's older.
-  claim if succeeds {
-    result.round == round and result.aside_after == @plan.aside_after
-  }
-
-  claim if succeeds {
-    if @plan.aside_after is none or round == 1 {
-      result.absences.is_empty()
-    } else {
-      last Barrier.verdict_before returned some(verdict)
-        and verdict.round == round - 1
-        and identical(result.absences, verdict.absences)
-    }
-  }
-
-  previous = if @plan.aside_after is none { none } else { @verdict_before(round) }
-  Roll { round, aside_after: @plan.aside_after, absences: previous?.absences else Map() }
-}
-
-// Returns where the pairs stood when the open round opened.
-pub fn Barrier.latest_opening_roll(self) -> Roll {
-  loop {
-    // If a verdict is removed meanwhile, there's a later one to go on from.
-    roll = @opening_roll(@open_round()) catch VerdictRemoved(_) { continue }
-    return roll
-  }
 }
 
 // Writes the state that a round starts from, as text. That's the average of the round before it.
