@@ -1,10 +1,10 @@
 // What a member does at the barrier: leave its numbers, wait, and close the round if it may.
-import io
-import ./barrier { Barrier, Glance, Refusal, Verdict, VerdictRemoved }
+import ./barrier { Barrier, Glance, Refusal, Verdict }
 import ./bell { Bell }
 import ./closer { Closer }
 import ./members { Member, Pair }
 import ./numbers { Finite }
+import ./race
 import ./roll { Roll }
 import ./rounds { Round }
 
@@ -92,36 +92,16 @@ pub fn arrive(
     place.check_same_result(round, member, values)
     earlier
   } else {
-    in_round(place, round, () => {
+    race.verdict_of(place, round, () => {
       enter(place, member, round, values)
       wait_for_verdict(place, round, edit timeout)
-    }) catch Refusal(refusal) {
-      if refusal is not :not_restarted(_) | :aside(_) { fail refusal }
-
-      // The note of its restart or its recall may have been removed along with the round's folder.
-      place.verdict_if_closed(round) else fail refusal
-    }
+    })
   }
 
   if verdict.keeps(member) { return Outcome { verdict, next: round + 1 } }
 
   // The others may be several rounds ahead by now.
   Outcome { verdict, next: max(wait_while_aside(place, member, round, edit timeout), round + 1) }
-}
-
-// Runs work that needs a round's folder and the verdict before it. The operator may remove either
-// as soon as the round has closed.
-fn in_round<E>(
-  place: Barrier,
-  round: Round,
-  work: fn() -> Verdict fails E | io.Error | VerdictRemoved,
-) -> Verdict {
-  (work() catch io.Error(cause) {
-    if cause.reason is not :missing { fail cause }
-    place.verdict_if_closed(round) else fail cause
-  }) catch VerdictRemoved(cause) {
-    place.verdict_if_closed(round) else fail cause
-  }
 }
 
 // The round may close at any moment during this. Its verdict then says whether the result counted.
@@ -161,7 +141,7 @@ pub fn join(place: Barrier, member: Member, edit timeout: Timeout) -> Outcome {
   place.check_pair(member.pair)
   round = place.open_round()
   if place.arrived(round).has(member) {
-    _ = in_round(place, round, () => wait_for_verdict(place, round, edit timeout))
+    _ = race.verdict_of(place, round, () => wait_for_verdict(place, round, edit timeout))
   }
 
   // Even if no result was found, that may be because the round closed and its folder was removed.
@@ -177,19 +157,10 @@ pub fn recall(place: Barrier, pair: Pair) -> Round {
     // synced.
     opening = place.latest_opening_roll()
     if opening.is_aside(pair) {
-      unless_closed(place, opening.round, () => place.note_recall(opening.round, pair))
+      race.unless_closed(place, opening.round, () => place.note_recall(opening.round, pair))
     }
 
     if not place.has_closed(opening.round) { return opening.round }
-  }
-}
-
-// Like `in_round`, for work that's of no use once the round has closed.
-fn unless_closed<E>(place: Barrier, round: Round, work: fn() fails E | io.Error | VerdictRemoved) {
-  (work() catch io.Error(cause) {
-    if cause.reason is not :missing or not place.has_closed(round) { fail cause }
-  }) catch VerdictRemoved(cause) {
-    if not place.has_closed(round) { fail cause }
   }
 }
 
@@ -209,10 +180,7 @@ pub fn hand_out(place: Barrier, member: Member, outcome: Outcome, out: Path) {
 
   // This has to come last, or a member whose state was never written could pass off stale numbers.
   if outcome.verdict is some(verdict) and not verdict.keeps(member) {
-    place.note_restart(outcome.next, member) catch io.Error(e) {
-      // That round may have closed meanwhile, and its folder been removed.
-      if e.reason is not :missing or not place.has_closed(outcome.next) { fail e }
-    }
+    race.unless_closed(place, outcome.next, () => place.note_restart(outcome.next, member))
   }
 }
 
@@ -281,7 +249,7 @@ fn wait_while_aside(
     }
 
     if is_out_of_time { fail StillAside { pair: member.pair } }
-    unless_closed(
+    race.unless_closed(
       place,
       roll.round,
       () => wait_as_booked(place, member.pair, roll, own_round, edit timeout),
