@@ -5,13 +5,14 @@ import io
 import ./barrier { Barrier, Plan, Verdict, VerdictRemoved }
 import ./clearing
 import ./closer { Closer }
-import ./meeting { Outcome, Timeout }
+import ./meeting { Outcome }
 import ./members { Member, Pair }
 import ./numbers { Finite }
 import ./quorum { Ensemble }
 import ./records
 import ./roll { Count, Roll }
 import ./rounds { Round }
+import ./waiting { Timeout }
 
 // Apart from the state that it hands out, the only files that the program writes are new records,
 // and the only ones that it removes are drafts and old rounds.

@@ -1,17 +1,12 @@
 // What a member does at the barrier: leave its numbers, wait, and close the round if it may.
-import ./barrier { Barrier, Glance, Refusal, Verdict }
-import ./bell { Bell }
+import ./barrier { Barrier, Refusal, Verdict }
 import ./closer { Closer }
 import ./members { Member, Pair }
 import ./numbers { Finite }
 import ./race
 import ./roll { Roll }
 import ./rounds { Round }
-
-const poll_interval = 500ms
-
-// A long run has many verdicts, so a waiter that sees no change only lists them this often.
-const listing_interval = 30s
+import ./waiting { Timeout }
 
 // What a member is told: a verdict, unless no round has closed yet, and which round to work on.
 pub data Outcome { verdict: Verdict?, next: Round }
@@ -30,18 +25,6 @@ pub data StillAside { pair: Pair }
 
 pub StillAside is Shown {
   fn text(self) -> LogLine { "pair {@pair} is still aside, and this member stays booked" }
-}
-
-// How long a command may wait in all, counted from when it first begins to.
-pub type Timeout { limit: Duration, began: MonotonicTime? }
-
-pub fn Timeout.new(limit: Duration) -> Timeout { Timeout { limit, began: none } }
-
-fn Timeout.left(edit self) -> Duration {
-  now = Clock.monotonic()
-  began = @began else now
-  @began = began
-  @limit - (now - began)
 }
 
 // Leaves a member's result, unless the round has closed, and waits for the round's verdict. If
@@ -184,32 +167,26 @@ pub fn hand_out(place: Barrier, member: Member, outcome: Outcome, out: Path) {
   }
 }
 
-// Waits in a round that has a result. Arrivals don't wake the waiters, since whoever completes the
-// round comes here and closes it. The regular look is for when that member dies first.
+// Waits in a round that has a result, so its deadline is running.
 fn wait_for_verdict(place: Barrier, round: Round, edit timeout: Timeout) -> Verdict {
   claim before Closer.begin(_, begun) { Barrier.start_clock(round: begun) returned _ }
 
   place.start_clock(round)
-  var closer = Closer.begin(place, round), lookout = Lookout.on(place, round), has_warned = false
-  loop {
-    if lookout.sees_change(place) and place.verdict_if_closed(round) is some(verdict) {
-      return verdict
-    }
-
-    left = timeout.left()
-    var pause = left
-    match closer.attempt(place) {
-      :closed => continue
-      :retry(longest_pause) => pause = min(pause, longest_pause)
+  var verdict: Verdict? = none, has_warned = false
+  waiting.wait_in(place, round, Closer.begin(place, round), edit timeout, event => {
+    match event {
+      :verdicts_changed => verdict = place.verdict_if_closed(round)
       :stalled => if not has_warned and place.verdict_if_closed(round) is none {
         Log.line("meet: round {round} is past its deadline, with too few complete pairs")
         has_warned = true
       }
+      :polled | :closed => {}
     }
 
-    if left <= 0s { fail StillOpen { round } }
-    lookout.wait(pause)
-  }
+    verdict is not none
+  })
+
+  verdict else fail StillOpen { round }
 }
 
 // Returns the open round, once the member's pair isn't aside. Until then it keeps the member
@@ -283,44 +260,16 @@ fn wait_as_booked(
     called == pair and called_to == roll.round and last Closer.attempt returned :stalled
   }
 
-  round = roll.round
-  var lookout = Lookout.on(place, round), closer: Closer? = none
-  loop {
-    if lookout.sees_change(place) {
+  waiting.wait_in(place, roll.round, none, edit timeout, event => match event {
+    :verdicts_changed => {
       check_verdict(place, own_round)
-      if place.has_closed(round) { return }
+      place.has_closed(roll.round)
     }
-
-    if not place.with_recalls(roll).is_aside(pair) { return }
-    if closer is none and (place.arrived(round).size > 0 or place.clock(round) is not none) {
-      closer = Closer.begin(place, round)
+    :polled => not place.with_recalls(roll).is_aside(pair)
+    :closed => true
+    :stalled => {
+      place.note_recall(roll.round, pair)
+      true
     }
-
-    left = timeout.left()
-    var pause = left
-    if closer is some(begun) {
-      match begun.attempt(place) {
-        :closed => return
-        :retry(longest_pause) => pause = min(pause, longest_pause)
-        :stalled => return place.note_recall(round, pair)
-      }
-    }
-
-    if left <= 0s { return }
-    lookout.wait(pause)
-  }
+  })
 }
-
-// Tells a round's waiter when the verdicts are worth reading again.
-type Lookout { round: Round, bell: Bell, began: MonotonicTime, last_look: (Glance, Int)? }
-
-fn Lookout.on(place: Barrier, round: Round) -> Lookout {
-  Lookout { round, bell: place.bell(), began: Clock.monotonic(), last_look: none }
-}
-
-fn Lookout.sees_change(edit self, place: Barrier) -> Bool {
-  look = (place.glance(@round), (Clock.monotonic() - @began).ms() / listing_interval.ms())
-  replace(edit @last_look, look) != look
-}
-
-fn Lookout.wait(edit self, limit: Duration) { @bell.wait(min(poll_interval, limit)) }
