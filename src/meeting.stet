@@ -211,32 +211,44 @@ fn wait_while_aside(
       and roll.if_aside(member.pair) == absence
   }
 
-  var booked_after: Round? = none, is_out_of_time = false
-  loop {
-    roll = place.with_recalls(place.latest_opening_roll())
-    if booked_after is not none { check_verdict(place, own_round) }
-    absence = roll.if_aside(member.pair) else return roll.round
-
-    // A booking is used up even if the member slept through the round that it was called back to.
-    if booked_after != absence.awaited {
-      place.book(member, absence)
-      Log.line("meet: pair {member.pair} is aside, so this member is booked to be called back")
-      booked_after = absence.awaited
-      continue
-    }
-
-    if is_out_of_time { fail StillAside { pair: member.pair } }
+  var booked_after: Round? = none
+  var roll = keep_booked(place, member, own_round, edit booked_after)
+  while roll.is_aside(member.pair) {
     race.unless_closed(
       place,
       roll.round,
       () => wait_as_booked(place, member.pair, roll, own_round, edit timeout),
     )
+
+    // Even a wait that used up the time may have called the pair back, by closing the round or by
+    // finding it stalled. So the member looks once more before it gives up.
     is_out_of_time = timeout.left() <= 0s
+    roll = keep_booked(place, member, own_round, edit booked_after)
+    if is_out_of_time and roll.is_aside(member.pair) { fail StillAside { pair: member.pair } }
   }
+
+  roll.round
 }
 
-fn check_verdict(place: Barrier, own_round: Round?) {
-  if own_round is some(round) { _ = place.verdict_if_closed(round) }
+// Returns the open round's roll, with the member booked if its pair is aside there. `booked_after`
+// is the round that this command's last booking was filed under.
+fn keep_booked(
+  place: Barrier,
+  member: Member,
+  own_round: Round?,
+  edit booked_after: Round?,
+) -> Roll {
+  loop {
+    roll = place.with_recalls(place.latest_opening_roll())
+    if booked_after is not none and own_round is some(round) { place.check_verdict_remains(round) }
+    absence = roll.if_aside(member.pair) else return roll
+    if booked_after == absence.awaited { return roll }
+
+    // A booking is used up even if the member slept through the round that it was called back to.
+    place.book(member, absence)
+    Log.line("meet: pair {member.pair} is aside, so this member is booked to be called back")
+    booked_after = absence.awaited
+  }
 }
 
 // Waits until a round closes, the pair is called back to it or the time is up. Once the round's
@@ -262,7 +274,7 @@ fn wait_as_booked(
 
   waiting.wait_in(place, roll.round, none, edit timeout, event => match event {
     :verdicts_changed => {
-      check_verdict(place, own_round)
+      if own_round is some(round) { place.check_verdict_remains(round) }
       place.has_closed(roll.round)
     }
     :polled => not place.with_recalls(roll).is_aside(pair)

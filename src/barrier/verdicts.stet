@@ -63,6 +63,10 @@ pub fn Barrier.verdict_if_closed(self, round: Round) -> Verdict? {
   (try @verdict_record_if_closed(round)).header
 }
 
+// Fails if a closed round's verdict has been removed or its header damaged, which only opening it
+// can tell. It's for a command that read the verdict before a long wait, and has yet to report it.
+pub fn Barrier.check_verdict_remains(self, round: Round) { _ = @verdict_record_if_closed(round) }
+
 // Returns the verdict that opened a round, or none for round 1.
 pub fn Barrier.verdict_before(self, round: Round) -> Verdict? {
   claim if succeeds { (result is none) == (round == 1) }
