@@ -170,6 +170,14 @@ pub fn hand_out(place: Barrier, member: Member, outcome: Outcome, out: Path) {
 // Waits in a round that has a result, so its deadline is running.
 fn wait_for_verdict(place: Barrier, round: Round, edit timeout: Timeout) -> Verdict {
   claim before Closer.begin(_, begun) { Barrier.start_clock(round: begun) returned _ }
+  claim if succeeds {
+    result.round == round
+      and any Barrier.verdict_if_closed(_, asked) returned saved {
+        asked == round and saved == result
+      }
+  }
+
+  claim never fails Refusal.not_restarted(_)
 
   place.start_clock(round)
   var verdict: Verdict? = none, has_warned = false
@@ -211,9 +219,13 @@ fn wait_while_aside(
       and roll.if_aside(member.pair) == absence
   }
 
+  claim never fails Refusal.not_restarted(_)
+
   var booked_after: Round? = none
   var roll = keep_booked(place, member, own_round, edit booked_after)
   while roll.is_aside(member.pair) {
+    invariant last Barrier.with_recalls returned latest and identical(roll, latest)
+
     race.unless_closed(
       place,
       roll.round,
@@ -238,6 +250,10 @@ fn keep_booked(
   own_round: Round?,
   edit booked_after: Round?,
 ) -> Roll {
+  claim if succeeds {
+    last Barrier.with_recalls returned roll and identical(result, roll)
+  }
+
   loop {
     roll = place.with_recalls(place.latest_opening_roll())
     if booked_after is not none and own_round is some(round) { place.check_verdict_remains(round) }
