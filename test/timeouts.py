@@ -3,17 +3,13 @@
 out the average. Unlike the time that it takes, that hardly depends on the machine."""
 import json
 import os
-import subprocess
 import time
 from concurrent.futures import ThreadPoolExecutor
 
-PROGRAM = os.environ["PROGRAM"]
+from support import meet, names_of
+
 SIZE, PATIENCE = 2_000_000, 5
-NAMES = [f"{pair}{sign}" for pair in range(1, 26) for sign in "+-"]
-
-
-def meet(arguments, text=""):
-    return subprocess.run([PROGRAM, *arguments.split()], input=text, text=True, capture_output=True)
+NAMES = names_of(range(1, 26))
 
 
 def wait(name):
