@@ -1,7 +1,8 @@
 #!/bin/sh
 # Runs the demo's copies with a pair that's so late that its round has been cleared out.
 set -eu
-copy="$(dirname "$0")/../demo/copy.sh"
+. "$(dirname "$0")/support.sh"
+time_limit=50
 echo 272 | "$PROGRAM" init run - --pairs 3 --quorum 2 --deadline 1h
 
 # Stands in for the program. It holds pair 3's results back until round 1 has been cleared out, and
@@ -17,32 +18,19 @@ END
 chmod +x meet
 export MEET=./meet
 
-start_until() {
-  last_round=$1 copies=
-  shift
-  for member in "$@"; do
-    timeout 50 sh "$copy" run "$member" "$last_round" > "log$member" &
-    copies="$copies $!"
-  done
-}
-
 # The deadlines of rounds 1 and 2 have long passed, and the other rounds wait for everyone.
-for round in 1 2; do
-  mkdir run/rounds/$round
-  echo '{"started":"2020-01-01T00:00:00Z"}' > run/rounds/$round/clock
-done
+for round in 1 2; do plant_old_clock $round; done
 
-start_until 15 3+ 3-
+start_copies 15 3+ 3-
 stragglers=$copies
 for _ in $(seq 500); do [ -e late3+ ] && [ -e late3- ] || sleep 0.1; done
-start_until 2 1+ 1- 2+ 2-
-for process in $copies; do wait "$process"; done
+run_copies 2 1+ 1- 2+ 2-
 [ "$(ls run/closed)" = 2 ]
 touch cleared
 
-start_until 15 1+ 1- 2+ 2-
+start_copies 15 1+ 1- 2+ 2-
 trap 'kill $copies' EXIT
-for process in $stragglers $copies; do wait "$process"; done
+wait_for $stragglers $copies
 trap - EXIT
 [ "$(cat log3+ log3- | grep -c kept)" = 26 ]
 
