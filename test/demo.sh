@@ -1,5 +1,5 @@
 #!/bin/sh
-# Runs the README's demo. Who is kept depends on the machine's speed, but the forecast doesn't: the
+# Runs the demo. Who is kept depends on the machine's speed, but the forecast doesn't: the
 # toy model is linear, so the nudges of any complete pairs cancel.
 set -eu
 sh "$(dirname "$0")/../demo/run.sh" "$PROGRAM" > out
